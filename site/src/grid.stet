@@ -1,0 +1,59 @@
+// The cells that a study is painted on. At 8 mm each, they make a print of about the ōban size.
+
+pub const columns = 48
+pub const rows = 32
+pub const cell_count = columns * rows
+pub const cell_mm = 8
+
+// Cells are numbered in reading order, from the top left.
+pub type Cell = Int where 0 <= it < cell_count
+pub type Column = Int where 0 <= it < columns
+pub type Row = Int where 0 <= it < rows
+
+// Says of each cell whether it's covered.
+pub type Area = List<Bool> where it.size == cell_count
+
+pub fn column_of(cell: Cell) -> Column { cell % columns }
+pub fn row_of(cell: Cell) -> Row { cell / columns }
+pub fn cell_at(column: Column, row: Row) -> Cell { row * columns + column }
+
+// Returns none for a place that's off the grid.
+pub fn find_cell(column: Int, row: Int) -> Cell? { cell_at(try Column.of(column), try Row.of(row)) }
+
+pub fn empty_area() -> Area { List.filled(cell_count, false) }
+
+pub fn area_where(is_covered: fn(Cell) -> Bool) -> Area {
+  List.filled_by(cell_count, cell => is_covered(cell))
+}
+
+// Nothing is covered beyond the grid's edges.
+pub fn covers(area: Area, column: Int, row: Int) -> Bool {
+  find_cell(column, row) is some(cell) and area[cell]
+}
+
+pub fn cells_in(area: Area) -> List<Cell> {
+  claim every cell in 0..cell_count { result.has(cell) == area[cell] }
+
+  var cells = List<Cell>()
+  for cell in 0..cell_count {
+    if area[cell] { cells.push(cell) }
+  }
+
+  cells
+}
+
+// Swaps left and right.
+pub fn mirrored(area: Area) -> Area {
+  claim is_mirror_image(result, area)
+
+  area_where(cell => area[cell_at(columns - 1 - column_of(cell), row_of(cell))])
+}
+
+// Each row of one reads as the same row of the other does backward.
+pub spec fn is_mirror_image(one: Area, other: Area) -> Bool {
+  every row in 0..rows {
+    every column in 0..columns {
+      one[row * columns + column] == other[(row + 1) * columns - 1 - column]
+    }
+  }
+}
