@@ -1,0 +1,37 @@
+// Colors, and what a transparent ink does to the one under it.
+import codec
+
+pub data Color { red: u8, green: u8, blue: u8 }
+
+// How much pigment an ink has, as a percentage. The rest is water and rice paste.
+pub type Strength = Int where 5 <= it <= 100
+
+pub const paper = Color { red: 250, green: 244, blue: 228 }
+
+// Reads a color such as "#d9452b".
+pub fn Color.parse(text: Str) -> Color? {
+  [red, green, blue] = (try codec.from_hex(try text.strip_prefix("#"))) else return none
+  Color { red, green, blue }
+}
+
+pub fn Color.hex(self) -> Text { "#{codec.hex([@red, @green, @blue])}" }
+
+// This color, seen through a coat of ink.
+pub fn Color.under(self, pigment: Color, strength: Strength) -> Color {
+  // An ink hides nothing, so it can only take light away.
+  claim result.red <= @red and result.green <= @green and result.blue <= @blue
+
+  Color {
+    red: filtered(@red, pigment.red, strength),
+    green: filtered(@green, pigment.green, strength),
+    blue: filtered(@blue, pigment.blue, strength),
+  }
+}
+
+fn filtered(light: u8, pigment: u8, strength: Strength) -> u8 {
+  absorbed = Int(light) * (255 - Int(pigment)) * strength / (255 * 100)
+  u8(Int(light) - absorbed)
+}
+
+// How bright it looks, from 0 to 255,000.
+pub fn Color.brightness(self) -> Int { 299 * Int(@red) + 587 * Int(@green) + 114 * Int(@blue) }
