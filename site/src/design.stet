@@ -24,6 +24,8 @@ pub fn Ink.label(self) -> Text {
 
 pub fn Ink.is_used(self) -> Bool { @area.has(true) }
 
+pub fn Ink.wiped(self) -> Ink { Ink { ..self, area: grid.empty_area() } }
+
 pub fn inks_at(inks: [Ink], cell: Cell) -> List<Size> {
   var found = List<Size>()
   for position, ink in inks {

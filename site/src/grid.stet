@@ -31,6 +31,8 @@ pub fn covers(area: Area, column: Int, row: Int) -> Bool {
   find_cell(column, row) is some(cell) and area[cell]
 }
 
+pub fn size_of(area: Area) -> Size { area.count(is_covered => is_covered) }
+
 pub fn cells_in(area: Area) -> List<Cell> {
   claim every cell in 0..cell_count { result.has(cell) == area[cell] }
 
@@ -42,18 +44,28 @@ pub fn cells_in(area: Area) -> List<Cell> {
   cells
 }
 
+// Where a cell is when the sheet is turned over.
+pub fn opposite(cell: Cell) -> Cell { cell_at(columns - 1 - column_of(cell), row_of(cell)) }
+
 // Swaps left and right.
 pub fn mirrored(area: Area) -> Area {
   claim is_mirror_image(result, area)
 
-  area_where(cell => area[cell_at(columns - 1 - column_of(cell), row_of(cell))])
+  area_where(cell => area[opposite(cell)])
 }
 
 // Each row of one reads as the same row of the other does backward.
 pub spec fn is_mirror_image(one: Area, other: Area) -> Bool {
-  every row in 0..rows {
-    every column in 0..columns {
-      one[row * columns + column] == other[(row + 1) * columns - 1 - column]
+  every here in 0..cell_count {
+    every there in 0..cell_count {
+      if here / columns == there / columns and here % columns + there % columns == columns - 1 {
+        one[here] == other[there]
+      }
     }
   }
+}
+
+pub proof fn turns_back(one: Area, other: Area, cell: Cell) {
+  about is_mirror_image(one, other), other[cell]
+  claim if is_mirror_image(one, other) { one[opposite(cell)] == other[cell] }
 }

@@ -1,0 +1,97 @@
+// A carving guide says what to leave standing on one block. The paper is laid on the block face
+// down, so everything on a guide is reversed.
+import ./board { Rect }
+import ./design { Ink }
+import ./grid { Area, Cell }
+
+// The raised wood that's brushed with one ink.
+pub data Face { key ink: Size, area: Area }
+
+pub data Guide { faces: List<Face>, marks: List<Rect> }
+
+pub fn Guide.carries(self, ink: Int) -> Bool { @faces.any(face => face.ink == ink) }
+
+pub fn Guide.raised_cells(self) -> Int { @faces.sum(face => grid.size_of(face.area)) }
+
+// Each face is its ink's mirror image, and so is each alignment mark.
+pub spec fn is_reversed(guide: Guide, inks: [Ink]) -> Bool {
+  has_reversed_faces = every face in guide.faces {
+    face.ink < inks.size and grid.is_mirror_image(face.area, inks[face.ink].area)
+  }
+
+  has_reversed_faces
+    and guide.marks.size == board.marks.size
+    and every i in 0..guide.marks.size { board.is_mirror_image(guide.marks[i], board.marks[i]) }
+}
+
+// The guide for the inks that `block_of` puts on this block. An unused ink needs no wood.
+pub fn guide_for(inks: [Ink], block_of: [Int], block: Int) -> Guide {
+  require block_of.size == inks.size
+  claim is_reversed(result, inks)
+  claim every ink in 0..inks.size {
+    result.carries(ink) == (block_of[ink] == block and inks[ink].is_used())
+  }
+
+  claim every ink in 0..inks.size { result.faces.count(face => face.ink == ink) <= 1 }
+
+  var faces = List<Face>()
+  for position, ink in inks {
+    if block_of[position] == block and ink.is_used() {
+      faces.push(Face { ink: position, area: grid.mirrored(ink.area) })
+    }
+  }
+
+  Guide { faces, marks: board.marks.map(mark => mark.mirrored()) }
+}
+
+// Prints the guides in order on a clean sheet, and returns each ink with the area where it landed.
+// Only the names and colors are taken from `inks`.
+pub fn print(guides: [Guide], inks: [Ink]) -> List<Ink> {
+  claim result.size == inks.size
+  claim if every guide in guides { is_reversed(guide, inks) } {
+    every ink in 0..inks.size {
+      result[ink]
+        == if guides.any(guide => guide.carries(ink)) { inks[ink] } else { inks[ink].wiped() }
+    }
+  }
+
+  List.filled_by(inks.size, ink => Ink { ..inks[ink], area: printed_area(guides, ink) })
+}
+
+fn printed_area(guides: [Guide], ink: Size) -> Area {
+  claim every cell: Cell {
+    result[cell] == any guide in guides { leaves(guide.faces, ink, cell) }
+  }
+
+  var inked: Area = grid.empty_area()
+  for i, guide in guides {
+    invariant every cell: Cell {
+      inked[cell] == any done in guides[..i] { leaves(done.faces, ink, cell) }
+    }
+
+    press(edit inked, guide.faces, ink)
+  }
+
+  inked
+}
+
+// Adds one impression to the area that an ink has covered so far.
+fn press(edit inked: Area, faces: [Face], ink: Size) {
+  claim every cell: Cell {
+    inked[cell] == ((old inked)[cell] or leaves(faces, ink, cell))
+  }
+
+  for i, face in faces {
+    invariant every cell: Cell {
+      inked[cell] == ((old inked)[cell] or leaves(faces[..i], ink, cell))
+    }
+
+    if face.ink == ink {
+      inked = grid.area_where(cell => inked[cell] or face.area[grid.opposite(cell)])
+    }
+  }
+}
+
+spec fn leaves(faces: [Face], ink: Size, cell: Cell) -> Bool {
+  any face in faces { face.ink == ink and face.area[grid.opposite(cell)] }
+}
