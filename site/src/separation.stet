@@ -1,0 +1,102 @@
+// Turns a design into carving guides, in printing order. The claims of `separate` are the spec's
+// rules.
+import ./design { Ink }
+import ./grouping { Grouping }
+import ./guide { Guide, guide_for, is_reversed, print }
+import ./spacing { Distance, are_apart }
+import ./survey { Survey }
+
+pub table Order  | label: Str {
+  lightest_first | "Lightest first"
+  darkest_first  | "Darkest first"
+  smallest_first | "Smallest area first"
+}
+
+// Whether this way of putting the inks on blocks keeps the distance.
+pub spec fn is_allowed(inks: [Ink], distance: Distance, block_of: [Int], block_count: Int) -> Bool {
+  block_of.size == inks.size and every later in 0..inks.size {
+    0 <= block_of[later] < block_count and every earlier in 0..later {
+      if block_of[later] == block_of[earlier] {
+        are_apart(inks[later].area, inks[earlier].area, distance)
+      }
+    }
+  }
+}
+
+pub spec fn carries_each_once(guides: [Guide], inks: [Ink]) -> Bool {
+  every ink in 0..inks.size {
+    guides.count(guide => guide.carries(ink)) == if inks[ink].is_used() { 1 } else { 0 }
+  }
+}
+
+pub fn separate(survey: Survey, distance: Distance, order: Order) -> List<Guide> {
+  // Two inks share a block only if all their cells are at least the distance apart.
+  claim every guide in result {
+    every later in 0..survey.inks.size {
+      every earlier in 0..later {
+        if guide.carries(later) and guide.carries(earlier) {
+          are_apart(survey.inks[later].area, survey.inks[earlier].area, distance)
+        }
+      }
+    }
+  }
+
+  // Printing every guide in order rebuilds the design cell for cell.
+  claim print(result, survey.inks) == survey.inks
+
+  // Every guide is reversed, including its alignment marks.
+  claim every guide in result { is_reversed(guide, survey.inks) }
+
+  // No ink is on two blocks, which would print it darker than it was painted.
+  claim carries_each_once(result, survey.inks)
+
+  // Nobody carves a block that could have been saved.
+  claim every fewer in 0..result.size {
+    every rival: List<Int> { not is_allowed(survey.inks, distance, rival, fewer) }
+  }
+
+  var guides = guides_for(survey.inks, grouping.fewest_blocks(survey.clashes(distance)))
+  guides.sort_by(guide => rank(guide, survey.inks, order))
+  proof rebuilds(guides, survey.inks)
+  guides
+}
+
+fn guides_for(inks: [Ink], chosen: Grouping) -> List<Guide> {
+  proved require every block in chosen.block_of { 0 <= block < chosen.block_count }
+  proved require chosen.block_of.size == inks.size
+  claim carries_each_once(result, inks)
+
+  var guides = List<Guide>()
+  for block in 0..chosen.block_count {
+    invariant every ink in 0..inks.size {
+      is_done = inks[ink].is_used() and chosen.block_of[ink] < block
+      guides.count(guide => guide.carries(ink)) == if is_done { 1 } else { 0 }
+    }
+
+    guide = guide_for(inks, chosen.block_of, block)
+    if not guide.faces.is_empty() { guides.push(guide) }
+  }
+
+  guides
+}
+
+// The lowest is printed first. A block counts as being as dark as its darkest ink.
+fn rank(guide: Guide, inks: [Ink], order: Order) -> Int {
+  brightness =
+    guide.faces.map(face => inks[face.ink].tint().brightness()).min() else panic("a blank block")
+  match order {
+    :lightest_first => -brightness
+    :darkest_first => brightness
+    :smallest_first => guide.raised_cells()
+  }
+}
+
+proof fn rebuilds(guides: [Guide], inks: [Ink]) {
+  require carries_each_once(guides, inks) and every guide in guides { is_reversed(guide, inks) }
+  claim print(guides, inks) == inks
+
+  prove every ink in 0..inks.size { print(guides, inks)[ink] == inks[ink] } by {
+    prove guides.any(guide => guide.carries(ink)) == inks[ink].is_used()
+    prove if not inks[ink].is_used() { inks[ink].wiped() == inks[ink] }
+  }
+}
