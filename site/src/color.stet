@@ -1,5 +1,6 @@
 // Colors, and what a transparent ink does to the one under it.
 import codec
+import colors
 
 pub data Color { red: u8, green: u8, blue: u8 }
 
@@ -15,6 +16,9 @@ pub fn Color.parse(text: Str) -> Color? {
 }
 
 pub fn Color.hex(self) -> Text { "#{codec.hex([@red, @green, @blue])}" }
+
+// The form that a view can put in a style.
+pub fn Color.css(self) -> colors.Color { colors.rgb(@red, @green, @blue) }
 
 // This color, seen through a coat of ink.
 pub fn Color.under(self, pigment: Color, strength: Strength) -> Color {

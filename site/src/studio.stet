@@ -1,0 +1,4 @@
+// The study that's open, and the blocks that follow from it.
+import ./samples
+
+pub var study = samples.fuji()
