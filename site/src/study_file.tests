@@ -1,0 +1,27 @@
+import ./samples
+
+test "a study reads back as it was written" {
+  study = Study { design: samples.all()[each(0..3)], distance: 7, order: :smallest_first }
+  expect parse(write(study)) == study
+}
+
+test "a damaged file is refused whole" {
+  (good, bad) = each(
+    (`"distance":3`, `"distance":0`),
+    (`"strength":80`, `"strength":101`),
+    ("#e8482b", "red"),
+    ("lightest_first", "sideways"),
+    (`["...`, `["..`),
+    (`["...`, `["..x`),
+  )
+  text = json.encode(Study { design: samples.blank() }.saved())
+  expect parse(text) is not none
+  expect parse(text.replace(good, bad)) is none
+}
+
+test "a file has from 1 to 12 inks" {
+  (count, is_valid) = each((0, false), (1, true), (12, true), (13, false))
+  saved = Study { design: samples.blank() }.saved()
+  text = json.encode(SavedStudy { ..saved, inks: List.filled(count, saved.inks[0]) })
+  expect (parse(text) is not none) == is_valid
+}
