@@ -4,6 +4,7 @@
   <meta charset="utf-8">
   <meta name="viewport" content="width=device-width, initial-scale=1">
   <title>Woodblock Color Separator</title>
+  <link rel="icon" href="./seal.svg">
   %SCRIPTS%
   %STYLES%
 </head>

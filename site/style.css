@@ -5,9 +5,31 @@
 :root {
   --radius: 5px;
   --font-heading: "Iowan Old Style", "Palatino Linotype", Palatino, Georgia, "Liberation Serif", serif;
-  --bench: light-dark(#e6dfd0, #171514);
-  --panel: light-dark(#faf7f0, #211e1c);
-  --rule: light-dark(#d5cbb7, #3a3531);
+  --bench: #e6dfd0;
+  --panel: #faf7f0;
+  --rule: #d5cbb7;
+}
+
+@media screen and (prefers-color-scheme: dark) {
+  :root { --bench: #171514; --panel: #262220; --rule: #3f3a35; }
 }
 
 body { background: var(--bench); }
+
+.panel {
+  display: grid;
+  grid-template-columns: minmax(0, 1fr);
+  align-content: start;
+  gap: 0.85rem;
+  padding: 1rem;
+  border: 1px solid var(--rule);
+  border-radius: 8px;
+  background: var(--panel);
+}
+
+:where(.panel) :is(h2, h3, p) { margin: 0; }
+:where(.panel) h2 { font-size: 1.25rem; }
+small { color: var(--muted-foreground); }
+output { font-variant-numeric: tabular-nums; }
+
+.spread { display: flex; flex-wrap: wrap; align-items: center; justify-content: space-between; gap: 0.5rem; }

@@ -1,4 +1,5 @@
 import site
+import ./blocks_panel { BlocksPanel }
 import ./design
 import ./shapes
 import ./sheet { Sheet }
@@ -7,12 +8,17 @@ import ./studio
 const config = site.Config { base: "./" }
 
 view Page() {
-  <main class="flow">
-    <h1>"Woodblock Color Separator"</h1>
-    <Sheet
-      patches={shapes.picture_patches(design.picture_of(studio.study.inks))}
-      role="img"
-      aria-label="The study"
-    />
-  </main>
+  <div class="workshop">
+    <header>
+      <h1><img src="./seal.svg" alt=""/>"Woodblock Color Separator"</h1>
+    </header>
+    <main>
+      <Sheet
+        patches={shapes.picture_patches(design.picture_of(studio.inks))}
+        role="img"
+        aria-label="The study"
+      />
+    </main>
+    <BlocksPanel/>
+  </div>
 }

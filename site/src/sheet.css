@@ -22,5 +22,5 @@ svg { display: block; width: 100%; height: auto; }
   width: var(--swatch-size, 0.8em);
   height: var(--swatch-size, 0.8em);
   border-radius: 50%;
-  box-shadow: 0 0 0 1px light-dark(#0003, #fff5);
+  box-shadow: 0 0 0 1px #8888;
 }

@@ -1,0 +1,38 @@
+// What the page tests share.
+import test_tabs { BrowserTab, css, open_blank_tab }
+import ./design { Design, Inks }
+import ./sketches { box, ink }
+import ./study_file { Study }
+
+// Yellow and Cyan overlap in columns 4 and 5. Black is 4 cells from Cyan, and 8 from Yellow. Gray
+// touches the bottom of Yellow, and is 2 cells from Cyan and 12 from Black.
+pub fn four_inks() -> Inks {
+  [
+    ink("Black", "#000000", box(14, 2, 1, 2)),
+    ink("Cyan", "#00ffff", box(4, 2, 6, 2)),
+    ink("Yellow", "#ffff00", box(0, 2, 6, 2)),
+    ink("Gray", "#808080", box(0, 4, 2, 1)),
+  ]
+}
+
+pub fn open_with(inks: Inks) -> BrowserTab {
+  tab = open_blank_tab()
+  tab.store(:local, "woodblock-study", study_file.write(Study {
+    design: Design { title: "Trial", inks },
+  }))
+
+  tab.visit("/")
+  tab
+}
+
+// The path that the sheet has in this color, or "" if it has none.
+pub fn drawn(tab: BrowserTab, hex: Str) -> Text {
+  patch = css("main .washi .patch[fill='{hex}ff']")
+  if tab.count(patch) == 0 {
+    ""
+  } else {
+    tab.attribute(patch, "d") else panic("a patch has no path")
+  }
+}
+
+pub fn blocks(tab: BrowserTab) -> List<Text> { tab.texts(css(".blocks li")) }

@@ -1,0 +1,15 @@
+.block {
+  display: block;
+  width: 100%;
+  height: auto;
+  border-radius: 3px;
+  background: #d9b488 url(./grain.svg) center / cover;
+  box-shadow: 0 3px 0 #96704a, 0 5px 8px #0004;
+}
+
+.face { shape-rendering: crispEdges; filter: drop-shadow(1px 2px 0 #5b3a1c88); }
+.cut { fill: none; stroke: #3b2614; stroke-width: 0.6; stroke-linecap: square; }
+.marks { fill: #3b2614; }
+
+.ink-names { display: flex; flex-wrap: wrap; gap: 0 0.75em; font-size: 0.8125rem; }
+.ink-names > span { display: flex; align-items: center; gap: 0.4em; overflow-wrap: anywhere; }

@@ -1,0 +1,30 @@
+import ./board
+import ./guide { Guide }
+import ./shapes
+import ./sheet { Swatch }
+import ./studio
+
+// A carved block with its inks brushed on. Its children are drawn on the bare wood.
+pub view Block(guide: Guide, children: view(), ...svg) {
+  <svg class="block" viewBox="0 0 {board.width} {board.height}" ...>
+    children()
+    for face in guide.faces {
+      <path
+        class="face"
+        d={shapes.area_path(face.area)}
+        fill="{studio.inks[face.ink].tint().css()}"
+      />
+      <path class="cut" d={shapes.outline_path(face.area)}/>
+    }
+    <path class="marks" d={shapes.path(guide.marks)}/>
+  </svg>
+}
+
+pub view InkNames(guide: Guide) {
+  <span class="ink-names">
+    for face in guide.faces {
+      ink = studio.inks[face.ink]
+      <span><Swatch color={ink.tint()}/>{ink.label()}</span>
+    }
+  </span>
+}

@@ -1,0 +1,32 @@
+hgroup h2 { font-size: 1.6rem; }
+hgroup p { font-size: 0.8125rem; }
+
+.distance { display: grid; gap: 0.25rem; }
+.distance input { width: 100%; margin: 0; }
+.bars { display: flex; align-items: end; gap: 2px; height: 50px; }
+
+.bars button {
+  flex: 1;
+  display: flex;
+  align-items: start;
+  justify-content: center;
+  min-width: 0;
+  min-height: 0;
+  padding: 0;
+  border-radius: 2px 2px 0 0;
+  background: var(--bench);
+  font-size: 0.7rem;
+}
+
+.bars [aria-pressed="true"] { background: var(--primary); color: var(--primary-foreground); }
+
+.blocks {
+  display: grid;
+  grid-template-columns: repeat(auto-fill, minmax(14rem, 1fr));
+  gap: 0.8rem;
+  margin: 0;
+  padding: 0;
+  list-style: none;
+}
+
+.blocks li { display: grid; grid-template-columns: 6rem 1fr; gap: 0.7rem; align-items: start; line-height: 1.3; }

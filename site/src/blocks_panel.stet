@@ -1,0 +1,79 @@
+// The panel that's beside every stage: the distance to keep, and the blocks that it leads to.
+import ./block { Block, InkNames }
+import ./grid { cell_mm }
+import ./separation { separate }
+import ./spacing { max_distance }
+import ./studio
+
+pub view BlocksPanel() {
+  live used = studio.inks.count(ink => ink.is_used())
+  live blocks = studio.guides.size
+
+  <aside class="panel" aria-label="Blocks">
+    <hgroup role="status">
+      if @used == 0 {
+        <h2>"No blocks yet"</h2>
+        <p>"Paint something, and it's sorted onto blocks here."</p>
+      } else {
+        <h2>"{@used.with_noun("ink", "inks")} on {@blocks.with_noun("block", "blocks")}"</h2>
+        <p>{saving(@used, @blocks)}</p>
+      }
+    </hgroup>
+    <DistanceField/>
+    <ol class="blocks">
+      for i, guide in studio.guides key i {
+        <li>
+          <Block guide={guide} aria-hidden="true"/>
+          <div><b>"Block {i + 1}"</b><InkNames guide={guide}/></div>
+        </li>
+      }
+    </ol>
+  </aside>
+}
+
+fn saving(inks: Int, blocks: Int) -> Text {
+  if inks == 1 { return "Paint another ink far enough away to share it." }
+  if inks == blocks { return "No two inks are far enough apart to share." }
+  "Sharing saves {(inks - blocks).with_noun("block", "blocks")}, and no grouping saves more."
+}
+
+// A slider, under a bar for each of its steps that shows how many blocks it would take.
+view DistanceField() {
+  live distance = studio.study.distance
+  live counts =
+    List.filled_by(max_distance, i => separate(studio.gaps, i + 1, :lightest_first).size)
+
+  <div class="distance">
+    <div class="spread">
+      <label for="distance">"Distance"</label>
+      <output for="distance">
+        "{@distance.with_noun("cell", "cells")} · {@distance * cell_mm} mm"
+      </output>
+    </div>
+    <div class="bars">
+      for i, count in @counts key i {
+        <button
+          class="plain"
+          tabindex="-1"
+          aria-label="{count.with_noun("block", "blocks")} at a distance of {i + 1}"
+          aria-pressed={@distance == i + 1}
+          style.height="{14 + count * 3}px"
+          on.click={studio.set_distance(i + 1)}
+        >
+          "{count}"
+        </button>
+      }
+    </div>
+    <input
+      id="distance"
+      type="range"
+      min="1"
+      max={max_distance}
+      value={@distance}
+      on.input={studio.set_distance(value)}
+    />
+    <small>
+      "The bare wood to keep between inks on one block. Each bar counts the blocks it would take."
+    </small>
+  </div>
+}

@@ -1,0 +1,36 @@
+import test_tabs { css }
+import ./bench { blocks, four_inks, open_with }
+import ./samples
+
+with test_tabs
+
+test "the blocks follow the distance" {
+  tab = open_with(four_inks())
+  expect tab.texts(css("aside h2")) == ["4 inks on 3 blocks"]
+  expect tab.is_visible("Sharing saves 1 block, and no grouping saves more.")
+  expect blocks(tab) == ["Block 1 Yellow", "Block 2 Gray", "Block 3 Black Cyan"]
+
+  tab.type("Distance", "2")
+  expect tab.is_visible("2 cells · 16 mm")
+  expect blocks(tab) == ["Block 1 Yellow", "Block 2 Black Cyan Gray"]
+
+  tab.click("3 blocks at a distance of 11")
+  expect tab.value("Distance") == "11"
+}
+
+test "inks that overlap never share" {
+  tab = open_with(four_inks()[1..3])
+  tab.type("Distance", "1")
+  expect tab.is_visible("2 inks on 2 blocks")
+  expect tab.is_visible("No two inks are far enough apart to share.")
+}
+
+test "the bars count the blocks at every distance" {
+  tab = open_with(four_inks())
+  expect tab.texts(css(".bars button")).join(" ") == "2 2 3 3 3 3 3 3 3 3 3 3"
+}
+
+test "a blank sheet needs no blocks" {
+  tab = open_with(samples.blank().inks)
+  expect tab.is_visible("No blocks yet") and blocks(tab).is_empty()
+}
