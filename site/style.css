@@ -33,3 +33,14 @@ small { color: var(--muted-foreground); }
 output { font-variant-numeric: tabular-nums; }
 
 .spread { display: flex; flex-wrap: wrap; align-items: center; justify-content: space-between; gap: 0.5rem; }
+
+/* The middle of a stage. Its sheet is kept short enough to fit in the window. */
+.work {
+  display: grid;
+  grid-template-columns: minmax(0, 1fr);
+  gap: 0.7rem;
+  width: min(100%, max(36rem, (100dvh - 12rem) * 416 / 288));
+  margin-inline: auto;
+}
+
+.caption { margin: 0; color: var(--muted-foreground); font-size: 0.8125rem; text-align: center; }

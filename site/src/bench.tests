@@ -36,3 +36,19 @@ pub fn drawn(tab: BrowserTab, hex: Str) -> Text {
 }
 
 pub fn blocks(tab: BrowserTab) -> List<Text> { tab.texts(css(".blocks li")) }
+
+pub fn point_at_cell(tab: BrowserTab, column: Int, row: Int) {
+  tab.point_at("Painting sheet", F64(36 + column * 8), F64(36 + row * 8))
+}
+
+// Drags from one cell to another, and keeps the pointer down.
+pub fn begin_stroke(tab: BrowserTab, from: (Int, Int), to: (Int, Int)) {
+  point_at_cell(tab, from.0, from.1)
+  tab.pointer_down()
+  point_at_cell(tab, to.0, to.1)
+}
+
+pub fn paint(tab: BrowserTab, from: (Int, Int), to: (Int, Int)) {
+  begin_stroke(tab, from, to)
+  tab.pointer_up()
+}

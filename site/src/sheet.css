@@ -14,6 +14,7 @@
 }
 
 svg { display: block; width: 100%; height: auto; }
+path { pointer-events: none; }
 .patch { shape-rendering: crispEdges; }
 
 .swatch {

@@ -2,23 +2,89 @@
 // can't fall behind the painting.
 import json
 import storage
+import extra/undo
+import ./design { Ink, Inks }
 import ./samples
 import ./separation { separate }
 import ./spacing { Distance }
 import ./study_file { SavedStudy, Study }
 import ./survey { Survey }
 
-live slot =
-  storage.slot("woodblock-study", Study { design: samples.fuji() }.saved(), from_text: read_saved)
+// A control that makes many small changes in a row, which Undo takes back together.
+pub type Control = distance | name(ink: Size) | pigment(ink: Size) | strength(ink: Size)
+
+live slot = storage.slot(
+  "woodblock-study",
+  Study { design: samples.fuji() }.saved(),
+  from_text: read_saved,
+  on.outside_change: adopt_outside_change(),
+)
+
+pub var history = undo.History<Study>.new(max_steps: 200)
+var last_control: Control? = none
+var chosen_ink: Size = 0
+
+// Counts the changes, so that a stroke can tell if the study has changed under it.
+pub var revision = 0
 
 pub live study = @slot.value.study() else panic("only a readable study gets into the slot")
 pub live inks = @study.design.inks
 pub live gaps = Survey(@inks)
 pub live guides = separate(@gaps, @study.distance, @study.order)
 
+// Undo or another tab may have taken away the ink that was chosen.
+pub live selected = min(@chosen_ink, @inks.size - 1)
+pub live ink = @inks[@selected]
+
 fn read_saved(text: Str) -> SavedStudy? {
   saved = try json.try_decode<SavedStudy>(text)
   if saved.study() is none { none } else { saved }
 }
 
-pub fn set_distance(distance: Distance) { @slot.set(Study { ..@study, distance }.saved()) }
+// Undo would now erase another tab's work.
+fn adopt_outside_change() {
+  @history.clear()
+  note_change(none)
+}
+
+fn note_change(control: Control?) {
+  @last_control = control
+  @revision += 1
+}
+
+fn save(next: Study, control: Control? = none) {
+  @slot.set(next.saved())
+  note_change(control)
+}
+
+fn change(next: Study, control: Control? = none) {
+  if next == @study { return }
+  if control is none or control != @last_control { @history.record(@study) }
+  save(next, control)
+}
+
+pub fn go_back() {
+  var earlier = copy @study
+  if @history.undo(edit earlier) { save(earlier) }
+}
+
+pub fn go_forward() {
+  var later = copy @study
+  if @history.redo(edit later) { save(later) }
+}
+
+pub fn select(position: Size) { @chosen_ink = position }
+
+pub fn set_distance(distance: Distance) { change(Study { ..@study, distance }, :distance) }
+
+fn set_inks(next: Inks, control: Control? = none) {
+  var changed = copy @study
+  changed.design.inks = next
+  change(changed, control)
+}
+
+pub fn set_ink(position: Size, next: Ink, control: Control? = none) {
+  var changed = @inks
+  changed[position] = next
+  set_inks(changed, control)
+}

@@ -1,0 +1,95 @@
+import test_tabs { open_tab }
+import ./bench { begin_stroke, blocks, drawn, four_inks, open_with, paint, point_at_cell }
+
+with test_tabs
+
+const black = "#000000"
+const first_black = "M144 48h8v8h-8zM144 56h8v8h-8z"
+
+test "a stroke is saved, and is one step to undo and redo" {
+  tab = open_with(four_inks())
+  paint(tab, (45, 31), (49, 31))
+  tab.click("Undo")
+  expect drawn(tab, black) == first_black and tab.is_disabled("Undo")
+  tab.press("ctrl+shift+z")
+  tab.reload()
+  expect drawn(tab, black) == first_black + "M392 280h24v8h-24z"
+}
+
+test "painting too near an ink takes the two off their shared block" {
+  tab = open_with(four_inks()[..2])
+  paint(tab, (13, 2), (13, 2))
+  expect blocks(tab) == ["Block 1 Black Cyan"]
+  paint(tab, (12, 2), (12, 2))
+  expect blocks(tab) == ["Block 1 Cyan", "Block 2 Black"]
+}
+
+test "tools are picked by their buttons or their keys" {
+  tab = open_with(four_inks())
+  tab.click("Move")
+  paint(tab, (20, 20), (21, 22))
+  expect drawn(tab, black) == "M152 64h8v8h-8zM152 72h8v8h-8z"
+  tab.press("e")
+  tab.type("Width", "1")
+  paint(tab, (15, 4), (15, 4))
+  expect drawn(tab, black) == "M152 72h8v8h-8z"
+}
+
+test "Escape or Undo drops just the stroke that's under way" {
+  tab = open_with(four_inks())
+  tab.type("Distance", "5")
+  begin_stroke(tab, (20, 20), (22, 20))
+  expect drawn(tab, black) != first_black
+  tab.press(each("escape", "ctrl+z"))
+  point_at_cell(tab, 25, 25)
+  tab.pointer_up()
+  expect drawn(tab, black) == first_black and tab.value("Distance") == "5"
+}
+
+test "an interrupted touch paints nothing, and a second finger is ignored" {
+  tab = open_with(four_inks())
+  tab.finger_down("Painting sheet", 200.0, 200.0)
+  tab.cancel_touch()
+  tab.finger_down("Painting sheet", 412.0, 284.0)
+  tab.finger_down("Painting sheet", 100.0, 200.0, finger: 2)
+  tab.finger_move("Painting sheet", 150.0, 200.0, finger: 2)
+  tab.finger_up(finger: 2)
+  tab.finger_up()
+  expect drawn(tab, black) == first_black + "M408 280h8v8h-8z"
+}
+
+test "the keys paint while Space is held" {
+  tab = open_with(four_inks())
+  tab.click("Box")
+  tab.press_in("Painting sheet", "up")
+  tab.key_down("space")
+  tab.press("right")
+  tab.key_up("space")
+  tab.press("down")
+  expect drawn(tab, black) == first_black + "M224 152h16v8h-16z"
+  expect tab.is_visible("Column 26, row 17: bare paper")
+}
+
+test "the inks under the pointer are named" {
+  tab = open_with(four_inks())
+  point_at_cell(tab, 4, 2)
+  expect tab.is_visible("Column 5, row 3: Cyan + Yellow")
+}
+
+test "when two tabs paint at once, neither a stroke nor Undo erases the other's work" {
+  tab = open_with(four_inks())
+  other = open_tab("/")
+  tab.type("Distance", "5")
+  begin_stroke(tab, (20, 20), (22, 20))
+  paint(other, (47, 31), (47, 31))
+  tab.pointer_up()
+  expect drawn(tab, black) == first_black + "M408 280h8v8h-8z"
+  expect tab.is_disabled("Undo")
+}
+
+test "painting goes on when the browser has no room to save it" {
+  tab = open_with(four_inks())
+  tab.set_storage_full(true)
+  paint(tab, (47, 31), (47, 31))
+  expect drawn(tab, black) == first_black + "M408 280h8v8h-8z"
+}

@@ -1,0 +1,59 @@
+// The tool in hand, and the stroke that's under way. A stroke only changes the study when it's
+// finished, so it's one step to undo, and one that's interrupted leaves nothing behind.
+import ./design { Ink }
+import ./stroke { Spot, Stroke, Tool, Width }
+import ./studio
+
+pub type Hand = pointer(id: Int) | keyboard
+
+data Gesture { hand: Hand, ink: Size, stroke: Stroke, revision: Int }
+
+pub var tool = Tool.brush
+pub var width: Width = 2
+var begun: Gesture? = none
+
+// A stroke is dropped if the study changes under it, since its ink may have moved or gone.
+live gesture = if @begun?.revision == studio.revision { @begun } else { none }
+pub live is_painting = @gesture is not none
+
+// The inks as they'd be if the stroke ended now.
+pub live preview = with_stroke(studio.inks, @gesture)
+
+fn with_stroke(take inks: List<Ink>, current: Gesture?) -> List<Ink> {
+  if current is some(held) {
+    inks[held.ink].area = held.stroke.applied_to(inks[held.ink].area)
+  }
+
+  inks
+}
+
+pub fn pick_up(chosen: Tool) { @tool = chosen }
+pub fn set_width(chosen: Width) { @width = chosen }
+
+pub fn begin(hand: Hand, spot: Spot) {
+  // A palm or a second finger doesn't take over.
+  if @gesture is some(held) and held.hand != hand { return }
+
+  @begun = Gesture {
+    hand,
+    ink: studio.selected,
+    stroke: Stroke(@tool, @width, spot, studio.inks),
+    revision: studio.revision,
+  }
+}
+
+pub fn extend(hand: Hand, spot: Spot) {
+  if edit @begun is some(held) and held.hand == hand { held.stroke.extend(spot) }
+}
+
+pub fn finish(hand: Hand) {
+  if @gesture is some(held) and held.hand == hand { studio.set_ink(held.ink, @preview[held.ink]) }
+  lift(hand)
+}
+
+// Drops the stroke, if it's this hand's.
+pub fn lift(hand: Hand) {
+  if @begun?.hand == hand { cancel() }
+}
+
+pub fn cancel() { @begun = none }
