@@ -14,7 +14,8 @@
   :root { --bench: #171514; --panel: #262220; --rule: #3f3a35; }
 }
 
-body { background: var(--bench); }
+html, body { background: var(--bench); }
+h2, h3 { font-family: var(--font-heading); }
 
 .panel {
   display: grid;
@@ -44,3 +45,17 @@ output { font-variant-numeric: tabular-nums; }
 }
 
 .caption { margin: 0; color: var(--muted-foreground); font-size: 0.8125rem; text-align: center; }
+
+/* A list of buttons, of which one is chosen. */
+.choices { display: grid; grid-template-columns: repeat(auto-fill, minmax(12rem, 1fr)); gap: 2px; margin-inline: -0.5rem; }
+
+.choices > button {
+  display: flex;
+  align-items: center;
+  gap: 0.55rem;
+  padding: 0.4rem 0.5rem;
+  border-radius: var(--radius);
+  text-align: start;
+}
+
+.choices > [aria-pressed="true"] { background: var(--bench); box-shadow: inset 3px 0 var(--primary); }

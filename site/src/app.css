@@ -20,6 +20,13 @@ header {
 h1 { display: flex; align-items: center; gap: 0.6rem; margin: 0; font-size: 1.35rem; }
 h1 img { width: 2rem; height: 2rem; }
 
+.stage { display: grid; grid-template-columns: 16rem minmax(0, 1fr); align-items: start; gap: 1rem; }
+
 @media (max-width: 72rem) {
   .workshop { grid-template-columns: minmax(0, 1fr); }
+}
+
+@media (max-width: 50rem) {
+  .stage { grid-template-columns: minmax(0, 1fr); }
+  .stage > :global(.panel) { order: 1; }
 }

@@ -14,7 +14,7 @@ view Page() {
       <h1><img src="./seal.svg" alt=""/>"Woodblock Color Separator"</h1>
       <div class="row"><UndoButtons/></div>
     </header>
-    <main><PaintStage/></main>
+    <main><div class="stage"><PaintStage/></div></main>
     <BlocksPanel/>
     <tooltips.Tooltips/>
   </div>

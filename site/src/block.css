@@ -3,7 +3,7 @@
   width: 100%;
   height: auto;
   border-radius: 3px;
-  background: #d9b488 url(./grain.svg) center / cover;
+  background: #e2c49d url(./grain.svg) center / cover;
   box-shadow: 0 3px 0 #96704a, 0 5px 8px #0004;
 }
 

@@ -1,9 +1,11 @@
 import icons { Icon }
 import ./easel { Easel }
+import ./inks_panel { InksPanel }
 import ./painter
 import ./stroke { Tool }
 
 pub view PaintStage() {
+  <InksPanel/>
   <div class="work">
     <Tools/>
     <Easel/>

@@ -3,20 +3,13 @@
 import ./color { Color, Strength }
 import ./design { Design, Ink }
 import ./grid
+import ./pigments { Pigment }
 
 pub fn all() -> List<Design> { [fuji(), carp(), gate()] }
 
 pub fn blank() -> Design {
-  cells = ".".repeat(grid.cell_count)
-  Design {
-    title: "Untitled study",
-    inks: [
-      ink("Vermilion", "#e8482b", 80, cells, ""),
-      ink("Gamboge", "#f5c542", 70, cells, ""),
-      ink("Dayflower blue", "#4aa5e6", 60, cells, ""),
-      ink("Sumi black", "#221e20", 90, cells, ""),
-    ],
-  }
+  shelf: List<Pigment> = [:vermilion, :gamboge, :dayflower, :sumi]
+  Design { title: "Untitled study", inks: shelf.map(pigment => pigment.ink([])) }
 }
 
 fn ink(name: Str, hex: Str, strength: Strength, drawing: Str, letters: Str) -> Ink {

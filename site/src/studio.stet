@@ -36,6 +36,9 @@ pub live guides = separate(@gaps, @study.distance, @study.order)
 pub live selected = min(@chosen_ink, @inks.size - 1)
 pub live ink = @inks[@selected]
 
+// An unused ink is on no block.
+pub fn block_of(position: Size) -> Size? { @guides.find_where(guide => guide.carries(position)) }
+
 fn read_saved(text: Str) -> SavedStudy? {
   saved = try json.try_decode<SavedStudy>(text)
   if saved.study() is none { none } else { saved }
@@ -87,4 +90,15 @@ pub fn set_ink(position: Size, next: Ink, control: Control? = none) {
   var changed = @inks
   changed[position] = next
   set_inks(changed, control)
+}
+
+pub fn add_ink(added: Ink) {
+  more = Inks.of(@inks + [added]) else return
+  set_inks(more)
+  select(more.size - 1)
+}
+
+pub fn remove_ink(position: Size) {
+  fewer = Inks.of(@inks[..position] + @inks[position + 1..]) else return
+  set_inks(fewer)
 }

@@ -8,7 +8,7 @@ test "a study reads back as it was written" {
 test "a damaged file is refused whole" {
   (good, bad) = each(
     (`"distance":3`, `"distance":0`),
-    (`"strength":80`, `"strength":101`),
+    (`"strength":70`, `"strength":101`),
     ("#e8482b", "red"),
     ("lightest_first", "sideways"),
     (`["...`, `["..`),

@@ -1,0 +1,6 @@
+.inks { --swatch-size: 1.25rem; }
+.name { flex: 1; overflow: hidden; text-overflow: ellipsis; white-space: nowrap; }
+
+.fields { display: grid; gap: 0.4rem; padding-top: 0.85rem; border-top: 1px solid var(--rule); }
+.identity { display: grid; grid-template-columns: 2.25rem minmax(0, 1fr) auto; gap: 0.3rem; }
+input { width: 100%; min-width: 0; }

@@ -1,0 +1,99 @@
+// The list of inks, and the fields that change the one in hand.
+import icons { Icon }
+import widgets/menus
+import ./color { Color, Strength }
+import ./design { Ink, max_inks }
+import ./pigments { Pigment }
+import ./sheet { Swatch }
+import ./studio
+
+pub view InksPanel() {
+  <section class="panel" aria-label="Inks">
+    <div class="spread"><h2>"Inks"</h2><AddInk/></div>
+    <div class="choices inks">
+      for position, ink in studio.inks key position {
+        <button
+          class="plain"
+          aria-label="Paint with {ink.label()}"
+          aria-pressed={position == studio.selected}
+          on.click={studio.select(position)}
+        >
+          <Swatch color={ink.tint()}/>
+          <span class="name">{ink.label()}</span>
+          <small>
+            if studio.block_of(position) is some(block) { "Block {block + 1}" } else { "unused" }
+          </small>
+        </button>
+      }
+    </div>
+    <InkFields key={studio.selected}/>
+  </section>
+}
+
+view AddInk() {
+  if studio.inks.size == max_inks {
+    <small>"A study can have {max_inks}."</small>
+  } else {
+    <menus.Menu class="small">
+      view label() { <Icon name={icons.plus}/>"Add ink" }
+      for pigment in Pigment.all {
+        <menus.MenuItem on.click={studio.add_ink(pigment.ink(studio.inks))}>
+          <Swatch color={pigment.color()}/>{pigment.label}
+        </menus.MenuItem>
+      }
+    </menus.Menu>
+  }
+}
+
+view InkFields() {
+  <div class="fields">
+    <div class="identity">
+      <input
+        type="color"
+        aria-label="Pigment"
+        value={studio.ink.pigment.hex()}
+        on.input={set_pigment(value)}
+      />
+      <input aria-label="Ink name" maxlength="24" value={studio.ink.name} on.input={rename(value)}/>
+      <button
+        class="ghost icon"
+        aria-label="Remove this ink"
+        data-tip="Remove this ink"
+        disabled={studio.inks.size == 1}
+        on.click={remove(event)}
+      >
+        <Icon name={icons.trash_2}/>
+      </button>
+    </div>
+    <div class="spread">
+      <label for="strength">"Strength"</label>
+      <output for="strength">"{studio.ink.strength}%"</output>
+    </div>
+    <input
+      id="strength"
+      type="range"
+      min="5"
+      max="100"
+      value={studio.ink.strength}
+      on.input={set_strength(value)}
+    />
+  </div>
+}
+
+// The second half of a double click would remove the next ink too.
+fn remove(click: PointerEvent) {
+  if click.click_count <= 1 { studio.remove_ink(studio.selected) }
+}
+
+fn rename(name: Str) {
+  studio.set_ink(studio.selected, Ink { ..studio.ink, name }, :name(studio.selected))
+}
+
+fn set_pigment(hex: Str) {
+  pigment = Color.parse(hex) else return
+  studio.set_ink(studio.selected, Ink { ..studio.ink, pigment }, :pigment(studio.selected))
+}
+
+fn set_strength(strength: Strength) {
+  studio.set_ink(studio.selected, Ink { ..studio.ink, strength }, :strength(studio.selected))
+}
