@@ -1,47 +1,68 @@
 import icons { Icon }
 import ./easel { Easel }
 import ./inks_panel { InksPanel }
+import ./neighbors { Clearance, GapMarker, Neighbors }
 import ./painter
 import ./stroke { Tool }
+import ./studio
 
 pub view PaintStage() {
+  var shows_clearance = false
+  var compared: Size? = none
+
+  // A change can take away the chip that's being pointed at, which then never hears the pointer go.
+  task stop_comparing {
+    restart on studio.revision, painter.is_painting
+    @compared = none
+  }
+
   <InksPanel/>
   <div class="work">
-    <Tools/>
-    <Easel/>
+    <div class="spread">
+      <Tools/>
+      <label>
+        <input type="checkbox" role="switch" checked={edit @shows_clearance}/>"Show clearance"
+      </label>
+    </div>
+    <Easel>
+      if @compared is some(other) {
+        <GapMarker other={other}/>
+      } else if @shows_clearance {
+        <Clearance/>
+      }
+    </Easel>
+    <Neighbors on.point={@compared = value}/>
   </div>
 }
 
 view Tools() {
-  <div class="spread">
-    <div class="segmented" role="group" aria-label="Tool">
-      for tool in Tool.all {
-        <button
-          aria-label={tool.label}
-          aria-pressed={painter.tool == tool}
-          data-tip={tool.label}
-          data-tip-keys={tool.key.upper_ascii()}
-          on.click={painter.pick_up(tool)}
-        >
-          <ToolIcon tool={tool}/>
-        </button>
-      }
-    </div>
-    if painter.tool is :brush | :eraser {
-      <div class="row">
-        <label for="width">"Width"</label>
-        <input
-          id="width"
-          type="range"
-          min="1"
-          max="7"
-          value={painter.width}
-          on.input={painter.set_width(value)}
-        />
-        <output for="width">"{painter.width}"</output>
-      </div>
+  <div class="segmented" role="group" aria-label="Tool">
+    for tool in Tool.all {
+      <button
+        aria-label={tool.label}
+        aria-pressed={painter.tool == tool}
+        data-tip={tool.label}
+        data-tip-keys={tool.key.upper_ascii()}
+        on.click={painter.pick_up(tool)}
+      >
+        <ToolIcon tool={tool}/>
+      </button>
     }
   </div>
+  if painter.tool is :brush | :eraser {
+    <div class="row">
+      <label for="width">"Width"</label>
+      <input
+        id="width"
+        type="range"
+        min="1"
+        max="7"
+        value={painter.width}
+        on.input={painter.set_width(value)}
+      />
+      <output for="width">"{painter.width}"</output>
+    </div>
+  }
 }
 
 view ToolIcon(tool: Tool) {
