@@ -1,23 +1,64 @@
 import icons { Icon }
 import site
+import widgets/tabs
 import widgets/tooltips
 import ./blocks_panel { BlocksPanel }
+import ./carve_stage { CarveStage }
 import ./keys
 import ./paint_stage { PaintStage }
+import ./painter
 import ./studio
 
 const config = site.Config { base: "./" }
+
+table Stage | label: Str {
+  paint     | "Paint"
+  carve     | "Carve"
+}
+
+var stage = Stage.paint
 
 view Page() {
   <div class="workshop" on.keydown={keys.press(event)}>
     <header>
       <h1><img src="./seal.svg" alt=""/>"Woodblock Color Separator"</h1>
+      <tabs.Tabs
+        id="stages"
+        aria-label="Stages"
+        items={Stage.all}
+        selected={@stage}
+        on.select={go_to(value)}
+      >
+        view label(item) { {item.label} }
+      </tabs.Tabs>
       <div class="row"><UndoButtons/></div>
     </header>
-    <main><div class="stage"><PaintStage/></div></main>
+    <main><tabs.Panel id="stages"><CurrentStage/></tabs.Panel></main>
     <BlocksPanel/>
     <tooltips.Tooltips/>
   </div>
+}
+
+view CurrentStage() {
+  if @stage != :paint and studio.guides.is_empty() {
+    <div class="empty">
+      <h2>"The sheet is still blank"</h2>
+      <p>"There's nothing to carve or print until something has been painted."</p>
+      <button class="primary" on.click={go_to(:paint)}>"Go and paint"</button>
+    </div>
+  } else {
+    <div class="stage">
+      match @stage {
+        :paint => <PaintStage/>
+        :carve => <CarveStage/>
+      }
+    </div>
+  }
+}
+
+fn go_to(next: Stage) {
+  painter.cancel()
+  @stage = next
 }
 
 view UndoButtons() {

@@ -13,3 +13,5 @@
 
 .ink-names { display: flex; flex-wrap: wrap; gap: 0 0.75em; font-size: 0.8125rem; }
 .ink-names > span { display: flex; align-items: center; gap: 0.4em; overflow-wrap: anywhere; }
+
+.numeral { flex: none; width: 1.5rem; font: bold 1.3rem var(--font-heading); text-align: center; }

@@ -28,3 +28,18 @@ pub view InkNames(guide: Guide) {
     }
   </span>
 }
+
+// A button for each block, in printing order.
+pub view BlockChoices(chosen: Size?, on.choose: Size) {
+  for i, guide in studio.guides key i {
+    <button
+      class="plain"
+      aria-label="Block {i + 1}"
+      aria-pressed={chosen == i}
+      on.click={on.choose(i)}
+    >
+      <b class="numeral">"{i + 1}"</b>
+      <InkNames guide={guide}/>
+    </button>
+  }
+}

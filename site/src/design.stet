@@ -15,6 +15,10 @@ pub data Design { title: Text, inks: Inks }
 // The color of each cell, in reading order.
 pub type Picture = List<Color> where it.size == grid.cell_count
 
+pub fn Design.label(self) -> Text {
+  if @title.is_blank() { "Untitled study" } else { @title.trim() }
+}
+
 // How the ink looks by itself on the paper.
 pub fn Ink.tint(self) -> Color { paper.under(@pigment, @strength) }
 

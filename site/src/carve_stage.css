@@ -1,0 +1,1 @@
+.brush-room { stroke-linecap: round; opacity: 0.28; }

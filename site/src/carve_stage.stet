@@ -1,0 +1,52 @@
+import icons { Icon }
+import ./block { Block, BlockChoices }
+import ./board
+import ./downloads
+import ./grid { cell_count, cell_mm }
+import ./shapes
+import ./studio
+
+pub view CarveStage() {
+  var chosen: Size = 0
+  var shows_brushes = true
+  live shown = min(@chosen, studio.guides.size - 1)
+  live guide = studio.guides[@shown]
+
+  <section class="panel">
+    <h2>"Carving guides"</h2>
+    <div class="choices"><BlockChoices chosen={@shown} on.choose={@chosen = value}/></div>
+    <small>
+      "Paper goes on the block face down, so each guide is reversed. Leave the colored areas standing, and clear the rest."
+    </small>
+    <small>
+      "The two dark notches are the kentō, which align the sheet. They're reversed with the picture."
+    </small>
+  </section>
+  <div class="work">
+    <div class="spread">
+      <label>
+        <input type="checkbox" role="switch" checked={edit @shows_brushes}/>"Show each brush's room"
+      </label>
+      <button class="primary" on.click={downloads.save_guide(@shown)}>
+        <Icon name={icons.download}/>"Download this guide"
+      </button>
+    </div>
+    <Block guide={@guide} role="img" aria-label="Carving guide for block {@shown + 1}">
+      if @shows_brushes and @guide.faces.size > 1 {
+        // Each band reaches half the distance, so two of them can meet but never cross.
+        for face in @guide.faces {
+          <path
+            class="brush-room"
+            d={shapes.outline_path(face.area)}
+            stroke="{studio.inks[face.ink].pigment.css()}"
+            stroke-width={studio.study.distance * cell_mm}
+          />
+        }
+      }
+    </Block>
+    <p class="caption">
+      "Leave {@guide.raised_cells().with_commas()} of {cell_count.with_commas()} cells standing. "
+      "The download is full size, at {board.width} × {board.height} mm."
+    </p>
+  </div>
+}

@@ -1,0 +1,50 @@
+import test_tabs { css, role }
+import ./bench { four_inks, open_with }
+import ./samples
+
+with test_tabs
+
+// Gray is in the two leftmost columns, so it's carved in the two rightmost.
+const gray_face = "M400 64h16v8h-16z"
+const reversed_marks = "M432 280h8v32h-8zM408 304h24v8h-24zM120 304h32v8h-32z"
+
+test "a guide is reversed, marks and all, on the screen and in its file" {
+  tab = open_with(four_inks())
+  tab.click("Carve")
+  tab.click("Block 2")
+  expect tab.attribute(css("main .face"), "d") == gray_face
+  expect tab.attribute(css("main .marks"), "d") == reversed_marks
+  expect tab.has_text(css(".caption"), "Leave 2 of 1,536 cells standing.")
+
+  tab.click("Download this guide")
+  file = tab.downloads()[0]
+  expect file.name == "Trial - block 2.svg"
+  for part in [gray_face, reversed_marks, `width="448mm"`, "reversed. Gray<"] {
+    expect file.body.contains(part)
+  }
+}
+
+test "an ink's name can't break its guide's file" {
+  tab = open_with(four_inks()[..1])
+  tab.type("Ink name", "<b>Soot & glue")
+  tab.click("Carve")
+  tab.click("Download this guide")
+  expect tab.downloads()[0].body.contains("&lt;b&gt;Soot &amp; glue")
+}
+
+test "if the block on show is regrouped away, the last one is shown" {
+  tab = open_with(four_inks())
+  tab.click("Carve")
+  tab.click("Block 3")
+  tab.type("Distance", "2")
+  expect tab.is_visible(role(:img, "Carving guide for block 2"))
+  expect tab.count(css(".brush-room")) == 3
+  expect tab.has_text(css(".caption"), "Leave 16 of")
+}
+
+test "with nothing painted, the page leads back to the sheet" {
+  tab = open_with(samples.blank().inks)
+  tab.click("Carve")
+  tab.click("Go and paint")
+  expect tab.is_visible("Painting sheet")
+}

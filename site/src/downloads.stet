@@ -1,0 +1,15 @@
+import ./studio
+import ./svg_files
+
+pub fn save_guide(block: Size) {
+  offer(
+    "block {block + 1}.svg",
+    "image/svg+xml",
+    svg_files.guide_svg(studio.guides[block], studio.inks),
+  )
+}
+
+fn offer(ending: Str, content_type: Str, contents: Str) {
+  name = "{studio.study.design.label()} - {ending}"
+  Files.download(Files.from_bytes(name, content_type, contents.bytes))
+}

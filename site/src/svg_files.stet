@@ -1,0 +1,32 @@
+// The drawings that can be downloaded. They're sized in millimeters, so they print at full size.
+import markup
+import ./board
+import ./design { Ink }
+import ./guide { Guide }
+import ./shapes
+
+// It has no wood behind it, since it's to be traced onto the block.
+pub fn guide_svg(guide: Guide, inks: [Ink]) -> Text {
+  var parts = List<Html>()
+  for face in guide.faces {
+    ink = inks[face.ink]
+    parts.push("<path d='{shapes.area_path(face.area)}' fill='{ink.tint().hex()}'/>")
+    parts.push(
+      "<path d='{shapes.outline_path(face.area)}' stroke='black' stroke-width='0.4' stroke-linecap='square'/>"
+    )
+  }
+
+  parts.push("<path d='{shapes.path(guide.marks)}' fill='black'/>")
+  names = guide.faces.map(face => inks[face.ink].label()).join(", ")
+  parts.push("<text x='{board.margin}' y='12' font-size='4'>Already reversed. {names}</text>")
+  document(parts)
+}
+
+fn document(parts: [Html]) -> Text {
+  (width, height) = (board.width, board.height)
+  svg: Html = """
+    <svg xmlns="http://www.w3.org/2000/svg" viewBox="0 0 {width} {height}"
+      width="{width}mm" height="{height}mm">{parts}</svg>
+    """
+  svg.text()
+}
