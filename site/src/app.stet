@@ -7,6 +7,7 @@ import ./carve_stage { CarveStage }
 import ./keys
 import ./paint_stage { PaintStage }
 import ./painter
+import ./print_stage { PrintStage }
 import ./studio
 
 const config = site.Config { base: "./" }
@@ -14,6 +15,7 @@ const config = site.Config { base: "./" }
 table Stage | label: Str {
   paint     | "Paint"
   carve     | "Carve"
+  print     | "Print"
 }
 
 var stage = Stage.paint
@@ -51,6 +53,7 @@ view CurrentStage() {
       match @stage {
         :paint => <PaintStage/>
         :carve => <CarveStage/>
+        :print => <PrintStage/>
       }
     </div>
   }

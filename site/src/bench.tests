@@ -27,7 +27,7 @@ pub fn open_with(inks: Inks) -> BrowserTab {
 
 // The path that the sheet has in this color, or "" if it has none.
 pub fn drawn(tab: BrowserTab, hex: Str) -> Text {
-  patch = css("main .washi .patch[fill='{hex}ff']")
+  patch = css(".work > .washi .patch[fill='{hex}ff']")
   if tab.count(patch) == 0 {
     ""
   } else {

@@ -52,3 +52,8 @@ pub fn mix(inks: [Ink], chosen: [Size]) -> Color {
 pub fn picture_of(inks: [Ink]) -> Picture {
   List.filled_by(grid.cell_count, cell => mix(inks, inks_at(inks, cell)))
 }
+
+// The number of cells that have the same inks in both.
+pub fn matching_cells(one: [Ink], other: [Ink]) -> Size {
+  grid.size_of(grid.area_where(cell => inks_at(one, cell) == inks_at(other, cell)))
+}

@@ -9,6 +9,10 @@ pub fn save_guide(block: Size) {
   )
 }
 
+pub fn save_impression(count: Size) {
+  offer("impression {count}.svg", "image/svg+xml", svg_files.picture_svg(studio.impressions[count]))
+}
+
 fn offer(ending: Str, content_type: Str, contents: Str) {
   name = "{studio.study.design.label()} - {ending}"
   Files.download(Files.from_bytes(name, content_type, contents.bytes))

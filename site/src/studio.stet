@@ -4,8 +4,9 @@ import json
 import storage
 import extra/undo
 import ./design { Ink, Inks }
+import ./guide { print }
 import ./samples
-import ./separation { separate }
+import ./separation { Order, separate }
 import ./spacing { Distance }
 import ./study_file { SavedStudy, Study }
 import ./survey { Survey }
@@ -31,6 +32,10 @@ pub live study = @slot.value.study() else panic("only a readable study gets into
 pub live inks = @study.design.inks
 pub live gaps = Survey(@inks)
 pub live guides = separate(@gaps, @study.distance, @study.order)
+
+// The clean sheet, and then the sheet after each impression. They're printed from the guides.
+pub live impressions =
+  List.filled_by(@guides.size + 1, count => design.picture_of(print(@guides[..count], @inks)))
 
 // Undo or another tab may have taken away the ink that was chosen.
 pub live selected = min(@chosen_ink, @inks.size - 1)
@@ -79,6 +84,8 @@ pub fn go_forward() {
 pub fn select(position: Size) { @chosen_ink = position }
 
 pub fn set_distance(distance: Distance) { change(Study { ..@study, distance }, :distance) }
+
+pub fn set_order(order: Order) { change(Study { ..@study, order }) }
 
 fn set_inks(next: Inks, control: Control? = none) {
   var changed = copy @study

@@ -1,7 +1,8 @@
 // The drawings that can be downloaded. They're sized in millimeters, so they print at full size.
 import markup
 import ./board
-import ./design { Ink }
+import ./color { paper }
+import ./design { Ink, Picture }
 import ./guide { Guide }
 import ./shapes
 
@@ -19,6 +20,17 @@ pub fn guide_svg(guide: Guide, inks: [Ink]) -> Text {
   parts.push("<path d='{shapes.path(guide.marks)}' fill='black'/>")
   names = guide.faces.map(face => inks[face.ink].label()).join(", ")
   parts.push("<text x='{board.margin}' y='12' font-size='4'>Already reversed. {names}</text>")
+  document(parts)
+}
+
+pub fn picture_svg(picture: Picture) -> Text {
+  var parts: List<Html> = ["<path d='{shapes.path([board.sheet])}' fill='{paper.hex()}'/>"]
+  for patch in shapes.picture_patches(picture) {
+    parts.push(
+      "<path d='{shapes.path(patch.rects)}' fill='{patch.color.hex()}' shape-rendering='crispEdges'/>"
+    )
+  }
+
   document(parts)
 }
 

@@ -1,0 +1,63 @@
+import test_tabs { BrowserTab, css, wait }
+import ./bench { blocks, drawn, four_inks, open_with }
+
+with test_tabs
+
+const green_overlap = "M64 48h16v8h-16zM64 56h16v8h-16z"
+
+fn open_press() -> BrowserTab {
+  tab = open_with(four_inks())
+  tab.click("Print")
+  tab
+}
+
+test "each impression adds its block's inks, the right way round" {
+  tab = open_press()
+  expect tab.is_visible("After impression 3 of 3, 1,536 of the 1,536 cells match the study.")
+  expect drawn(tab, "#00f400") == green_overlap
+
+  tab.click("After impression 1")
+  expect tab.is_visible("After impression 1 of 3, 1,520 of the 1,536 cells match the study.")
+  expect drawn(tab, "#faf400") == "M32 48h48v8h-48zM32 56h48v8h-48z"
+  expect drawn(tab, "#00f400") == "" and drawn(tab, "#7e7b73") == ""
+
+  tab.click("Block 2")
+  expect drawn(tab, "#7e7b73") == "M32 64h16v8h-16z" and drawn(tab, "#00f400") == ""
+  expect [1, 2, 3].map(n => tab.count(css(".strip button:nth-child({n}) .patch"))) == [1, 2, 5]
+}
+
+test "the download is the picture that's on show" {
+  tab = open_press()
+  tab.click("After impression 2")
+  tab.click("Download this picture")
+  file = tab.downloads()[0]
+  expect file.name == "Trial - impression 2.svg"
+  expect file.body.contains("M32 64h16v8h-16z") and not file.body.contains(green_overlap)
+}
+
+test "another order renumbers the blocks, and ends in the same picture" {
+  tab = open_press()
+  tab.type("Order", "Darkest first")
+  expect blocks(tab) == ["Block 1 Black Cyan", "Block 2 Gray", "Block 3 Yellow"]
+  expect drawn(tab, "#00f400") == green_overlap
+}
+
+test "a print is pulled from a clean sheet, until a picture is chosen" {
+  tab = open_press()
+  tab.click("Pull a print")
+  expect tab.is_visible("A clean sheet.")
+  wait(2s)
+  expect tab.has_text(css(".caption"), "impression 2 of 3")
+  tab.click("After impression 1")
+  wait(5s)
+  expect tab.has_text(css(".caption"), "impression 1 of 3")
+}
+
+test "a print ends properly if the blocks are regrouped while it's being pulled" {
+  tab = open_press()
+  tab.click("Pull a print")
+  wait(2s)
+  tab.type("Distance", "1")
+  wait(5s)
+  expect tab.has_text(css(".caption"), "impression 2 of 2") and tab.is_visible("Pull a print")
+}
