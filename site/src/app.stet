@@ -8,6 +8,7 @@ import ./keys
 import ./paint_stage { PaintStage }
 import ./painter
 import ./print_stage { PrintStage }
+import ./slip_stage { SlipStage }
 import ./studio
 
 const config = site.Config { base: "./" }
@@ -16,6 +17,7 @@ table Stage | label: Str {
   paint     | "Paint"
   carve     | "Carve"
   print     | "Print"
+  slip      | "Slip"
 }
 
 var stage = Stage.paint
@@ -54,6 +56,7 @@ view CurrentStage() {
         :paint => <PaintStage/>
         :carve => <CarveStage/>
         :print => <PrintStage/>
+        :slip => <SlipStage/>
       }
     </div>
   }

@@ -1,0 +1,48 @@
+import test_tabs { BrowserTab, css }
+import ./bench { drawn, four_inks, open_with }
+
+with test_tabs
+
+// Yellow, on the first block, lands 2 mm to the right.
+fn open_slip() -> BrowserTab {
+  tab = open_with(four_inks())
+  tab.click("Slip")
+  tab.type("Up or down", "0")
+  tab
+}
+
+test "the slipped ink moves, and the others stay" {
+  tab = open_slip()
+  expect drawn(tab, "#faf400") == "M34 48h30v8h-30zM34 56h30v8h-30z"
+  expect drawn(tab, "#00f400") == "M64 48h18v8h-18zM64 56h18v8h-18z"
+  expect drawn(tab, "#000000") == "M144 48h8v8h-8zM144 56h8v8h-8z"
+  expect tab.texts(css(".totals div"))
+    == ["Bare paper 32 mm²", "Wrong color 32 mm²", "Stray ink 0 mm²"]
+}
+
+test "inks that share a block slip together" {
+  tab = open_slip()
+  tab.click("Block 3")
+  tab.type("Across", "-1")
+  tab.click("Pick out the flaws")
+  expect tab.texts(css(".offset output")) == ["1 mm left", "in place"]
+  expect tab.attribute(css("path.flaw-bare"), "d")
+    == "M111 48h1v8h-1zM151 48h1v8h-1zM111 56h1v8h-1zM151 56h1v8h-1z"
+}
+
+test "the table has each block, with the barest first" {
+  tab = open_slip()
+  tab.type("Across", "0")
+  tab.type("Up or down", "1")
+  expect tab.texts(css("tbody tr")) == ["3 40 16 56", "1 32 32 32", "2 16 0 16"]
+}
+
+test "dragging the picture moves the impression, up to the limit" {
+  tab = open_slip()
+  tab.point_at(css(".misprint"), 200.0, 200.0)
+  tab.pointer_down()
+  tab.point_at(css(".misprint"), 203.0, 150.0)
+  tab.pointer_up()
+  tab.point_at(css(".misprint"), 100.0, 100.0)
+  expect tab.texts(css(".offset output")) == ["5 mm right", "6 mm up"]
+}
