@@ -1,6 +1,7 @@
 import icons { Icon }
 import site
 import widgets/tabs
+import widgets/toasts
 import widgets/tooltips
 import ./blocks_panel { BlocksPanel }
 import ./carve_stage { CarveStage }
@@ -9,6 +10,7 @@ import ./paint_stage { PaintStage }
 import ./painter
 import ./print_stage { PrintStage }
 import ./slip_stage { SlipStage }
+import ./studies { StudiesDialog }
 import ./studio
 
 const config = site.Config { base: "./" }
@@ -23,6 +25,8 @@ table Stage | label: Str {
 var stage = Stage.paint
 
 view Page() {
+  var shows_studies = false
+
   <div class="workshop" on.keydown={keys.press(event)}>
     <header>
       <h1><img src="./seal.svg" alt=""/>"Woodblock Color Separator"</h1>
@@ -35,10 +39,15 @@ view Page() {
       >
         view label(item) { {item.label} }
       </tabs.Tabs>
-      <div class="row"><UndoButtons/></div>
+      <div class="row">
+        <UndoButtons/>
+        <button on.click={@shows_studies = true}><Icon name={icons.images}/>"Studies"</button>
+      </div>
     </header>
     <main><tabs.Panel id="stages"><CurrentStage/></tabs.Panel></main>
     <BlocksPanel/>
+    if @shows_studies { <StudiesDialog on.close={@shows_studies = false}/> }
+    <toasts.ToastList/>
     <tooltips.Tooltips/>
   </div>
 }

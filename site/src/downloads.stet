@@ -1,4 +1,5 @@
 import ./studio
+import ./study_file
 import ./svg_files
 
 pub fn save_guide(block: Size) {
@@ -11,6 +12,10 @@ pub fn save_guide(block: Size) {
 
 pub fn save_impression(count: Size) {
   offer("impression {count}.svg", "image/svg+xml", svg_files.picture_svg(studio.impressions[count]))
+}
+
+pub fn save_study() {
+  offer("study.json", "application/json", study_file.write(studio.study))
 }
 
 fn offer(ending: Str, content_type: Str, contents: Str) {

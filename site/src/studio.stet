@@ -12,7 +12,7 @@ import ./study_file { SavedStudy, Study }
 import ./survey { Survey }
 
 // A control that makes many small changes in a row, which Undo takes back together.
-pub type Control = distance | name(ink: Size) | pigment(ink: Size) | strength(ink: Size)
+pub type Control = title | distance | name(ink: Size) | pigment(ink: Size) | strength(ink: Size)
 
 live slot = storage.slot(
   "woodblock-study",
@@ -108,4 +108,15 @@ pub fn add_ink(added: Ink) {
 pub fn remove_ink(position: Size) {
   fewer = Inks.of(@inks[..position] + @inks[position + 1..]) else return
   set_inks(fewer)
+}
+
+pub fn set_title(title: Str) {
+  var changed = copy @study
+  changed.design.title = title
+  change(changed, :title)
+}
+
+pub fn open(other: Study) {
+  change(other)
+  select(0)
 }

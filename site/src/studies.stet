@@ -1,0 +1,88 @@
+// The dialog in which a study is named, saved to a file, or swapped for another.
+import icons { Icon }
+import uploads
+import widgets/dialog
+import widgets/toasts
+import ./design { Design }
+import ./downloads
+import ./samples
+import ./shapes
+import ./sheet { Sheet }
+import ./studio
+import ./study_file { Study }
+
+// A study with every ink takes about 26 KB, so there's no need to read a file that's this large.
+const max_file_bytes = 1_000_000
+
+pub view StudiesDialog(on.close) {
+  var problem: Text? = none
+
+  fn open(study: Study) {
+    if study != studio.study {
+      toasts.show("Opened {study.design.label()}. Undo brings back the study before it.")
+    }
+
+    studio.open(study)
+    on.close()
+  }
+
+  action open_file(file: File) {
+    restart if running
+
+    if await read_study(file) is some(study) {
+      open(study)
+    } else {
+      @problem = "{Files.name(file)} isn't a study that this page can read. Nothing was changed."
+    }
+  }
+
+  <dialog.Dialog class="studies" aria-label="Studies" on.close={on.close()}>
+    <div class="spread">
+      <h2>"This study"</h2>
+      <button class="ghost icon" aria-label="Close" on.click={on.close()}>
+        <Icon name={icons.x}/>
+      </button>
+    </div>
+    <div class="current">
+      <label>
+        "Title"
+        <input maxlength="60" value={studio.study.design.title} on.input={studio.set_title(value)}/>
+      </label>
+      <button on.click={downloads.save_study()}>
+        <Icon name={icons.download}/>"Save as a file"
+      </button>
+    </div>
+    <small>
+      "This browser keeps one study. To keep this one as well as another, save it as a file first."
+    </small>
+    <div class="spread">
+      <h2>"Open another"</h2>
+      <uploads.FileButton
+        accept=".json"
+        multiple={false}
+        on.files={for file in value { open_file(file) }}
+      >
+        <Icon name={icons.folder_open}/>"Open a file"
+      </uploads.FileButton>
+    </div>
+    if @problem is some(problem) { <p class="alert danger" role="alert">{problem}</p> }
+    <Gallery on.choose={open(Study { design: value })}/>
+  </dialog.Dialog>
+}
+
+fn read_study(file: File) -> Study? {
+  if Files.size(file) > max_file_bytes { return none }
+  text = await Files.read_text(file)
+  study_file.parse(try text)
+}
+
+view Gallery(on.choose: Design) {
+  <div class="gallery">
+    for sample in [samples.blank()] + samples.all() key sample.title {
+      <button class="plain" on.click={on.choose(sample)}>
+        <Sheet patches={shapes.picture_patches(design.picture_of(sample.inks))} aria-hidden="true"/>
+        {sample.title}
+      </button>
+    }
+  </div>
+}
