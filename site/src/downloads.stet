@@ -1,3 +1,4 @@
+import ./schedule { schedule_html }
 import ./studio
 import ./study_file
 import ./svg_files
@@ -6,12 +7,20 @@ pub fn save_guide(block: Size) {
   offer(
     "block {block + 1}.svg",
     "image/svg+xml",
-    svg_files.guide_svg(studio.guides[block], studio.inks),
+    svg_files.guide_svg(studio.guides[block], studio.inks).text(),
   )
 }
 
 pub fn save_impression(count: Size) {
-  offer("impression {count}.svg", "image/svg+xml", svg_files.picture_svg(studio.impressions[count]))
+  offer(
+    "impression {count}.svg",
+    "image/svg+xml",
+    svg_files.picture_svg(studio.impressions[count]).text(),
+  )
+}
+
+pub fn save_schedule() {
+  offer("schedule.html", "text/html", schedule_html(studio.study, studio.guides).text())
 }
 
 pub fn save_study() {

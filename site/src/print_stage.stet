@@ -47,6 +47,9 @@ pub view PrintStage() {
     <small>
       "Blocks are numbered in printing order. The inks are transparent, so every order ends in the same picture."
     </small>
+    <button on.click={downloads.save_schedule()}>
+      <Icon name={icons.download}/>"Download the schedule"
+    </button>
   </section>
   <div class="work">
     <div class="spread">

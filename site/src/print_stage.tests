@@ -61,3 +61,15 @@ test "a print ends properly if the blocks are regrouped while it's being pulled"
   wait(5s)
   expect tab.has_text(css(".caption"), "impression 2 of 2") and tab.is_visible("Pull a print")
 }
+
+test "the schedule pairs each guide with the picture after it" {
+  tab = open_press()
+  tab.click("Download the schedule")
+  schedule = tab.downloads()[0].body.utf8_lossy()
+  [intro, first, second, third] =
+    schedule.split_text("<section>").list() else panic("not three steps")
+  expect intro.contains("Print 3 blocks") and intro.contains("least 24 mm apart")
+  expect first.contains("Block 1: Yellow 100%") and not first.contains("M32 64h16v8h-16z")
+  expect second.contains("M400 64h16v8h-16z") and second.contains("M32 64h16v8h-16z")
+  expect third.contains("Block 3: Black 100%, Cyan 100%") and third.contains(green_overlap)
+}

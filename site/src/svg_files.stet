@@ -7,7 +7,7 @@ import ./guide { Guide }
 import ./shapes
 
 // It has no wood behind it, since it's to be traced onto the block.
-pub fn guide_svg(guide: Guide, inks: [Ink]) -> Text {
+pub fn guide_svg(guide: Guide, inks: [Ink]) -> Html {
   var parts = List<Html>()
   for face in guide.faces {
     ink = inks[face.ink]
@@ -23,7 +23,7 @@ pub fn guide_svg(guide: Guide, inks: [Ink]) -> Text {
   document(parts)
 }
 
-pub fn picture_svg(picture: Picture) -> Text {
+pub fn picture_svg(picture: Picture) -> Html {
   var parts: List<Html> = ["<path d='{shapes.path([board.sheet])}' fill='{paper.hex()}'/>"]
   for patch in shapes.picture_patches(picture) {
     parts.push(
@@ -34,11 +34,10 @@ pub fn picture_svg(picture: Picture) -> Text {
   document(parts)
 }
 
-fn document(parts: [Html]) -> Text {
+fn document(parts: [Html]) -> Html {
   (width, height) = (board.width, board.height)
-  svg: Html = """
+  """
     <svg xmlns="http://www.w3.org/2000/svg" viewBox="0 0 {width} {height}"
       width="{width}mm" height="{height}mm">{parts}</svg>
     """
-  svg.text()
 }

@@ -1,0 +1,39 @@
+// The whole plan as one web page, to print out and pin up in the workshop.
+import markup
+import ./design { Ink, picture_of }
+import ./grid { cell_mm }
+import ./guide { Guide, print }
+import ./study_file { Study }
+import ./svg_files { guide_svg, picture_svg }
+
+const style: Html = embed "schedule_style.html"
+
+pub fn schedule_html(study: Study, guides: [Guide]) -> Html {
+  title = study.design.label()
+  steps = List.filled_by(guides.size, block => step(guides, block, study.design.inks))
+  """
+    <!doctype html>
+    <html lang="en">
+    <head><meta charset="utf-8"><title>{title}</title>{style}</head>
+    <body>
+    <h1>{title}</h1>
+    <p>Print {guides.size.with_noun("block", "blocks")} in this order. Inks that share one are at
+    least {study.distance * cell_mm} mm apart. These guides aren't full size.</p>
+    {steps}
+    </body>
+    </html>
+    """
+}
+
+fn step(guides: [Guide], block: Size, inks: [Ink]) -> Html {
+  recipe = guides[block].faces.map(face => "{inks[face.ink].label()} {inks[face.ink].strength}%")
+  carving = guide_svg(guides[block], inks)
+  printed = picture_svg(picture_of(print(guides[..block + 1], inks)))
+  """
+    <section>
+    <h2>Block {block + 1}: {recipe.join(", ")}</h2>
+    <figure>{carving}<figcaption>Carving guide, reversed</figcaption></figure>
+    <figure>{printed}<figcaption>After impression {block + 1}</figcaption></figure>
+    </section>
+    """
+}
