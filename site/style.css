@@ -52,6 +52,7 @@ output { font-variant-numeric: tabular-nums; }
 .choices > button {
   display: flex;
   align-items: center;
+  justify-content: start;
   gap: 0.55rem;
   padding: 0.4rem 0.5rem;
   border-radius: var(--radius);

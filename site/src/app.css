@@ -17,8 +17,12 @@ header {
   gap: 0.5rem 1.5rem;
 }
 
-h1 { display: flex; align-items: center; gap: 0.6rem; margin: 0; font-size: 1.35rem; }
-h1 img { width: 2rem; height: 2rem; }
+.masthead { display: grid; grid-template-columns: auto 1fr; align-items: center; column-gap: 0.6rem; }
+.masthead img { grid-row: span 2; width: 2.4rem; height: 2.4rem; }
+h1 { margin: 0; font-size: 1.35rem; line-height: 1.1; }
+
+header :global([role="tablist"]) { gap: 1.75rem; border: 0; box-shadow: none; }
+header :global([role="tab"]) { font: bold 1.2rem var(--font-heading); }
 
 .stage { display: grid; grid-template-columns: 16rem minmax(0, 1fr); align-items: start; gap: 1rem; }
 
@@ -28,5 +32,9 @@ h1 img { width: 2rem; height: 2rem; }
 
 @media (max-width: 50rem) {
   .stage { grid-template-columns: minmax(0, 1fr); }
+  header { column-gap: 0.5rem; }
+  header .row { --gap: 0; }
+  header :global([role="tablist"]) { gap: 0.7rem; }
+  header :global([role="tab"]) { font-size: 0.95rem; }
   .stage > :global(.panel) { order: 1; }
 }

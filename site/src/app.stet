@@ -10,31 +10,27 @@ import ./paint_stage { PaintStage }
 import ./painter
 import ./print_stage { PrintStage }
 import ./slip_stage { SlipStage }
+import ./stages { Stage, go_to }
 import ./studies { StudiesDialog }
 import ./studio
 
 const config = site.Config { base: "./" }
-
-table Stage | label: Str {
-  paint     | "Paint"
-  carve     | "Carve"
-  print     | "Print"
-  slip      | "Slip"
-}
-
-var stage = Stage.paint
 
 view Page() {
   var shows_studies = false
 
   <div class="workshop" on.keydown={keys.press(event)}>
     <header>
-      <h1><img src="./seal.svg" alt=""/>"Woodblock Color Separator"</h1>
+      <div class="masthead">
+        <img src="./seal.svg" alt=""/>
+        <h1>"Woodblock Color Separator"</h1>
+        <small>"A block takes days to carve. Inks that lie far apart can share one."</small>
+      </div>
       <tabs.Tabs
         id="stages"
         aria-label="Stages"
         items={Stage.all}
-        selected={@stage}
+        selected={stages.current}
         on.select={go_to(value)}
       >
         view label(item) { {item.label} }
@@ -53,7 +49,7 @@ view Page() {
 }
 
 view CurrentStage() {
-  if @stage != :paint and studio.guides.is_empty() {
+  if stages.current != :paint and studio.guides.is_empty() {
     <div class="empty">
       <h2>"The sheet is still blank"</h2>
       <p>"There's nothing to carve or print until something has been painted."</p>
@@ -61,7 +57,7 @@ view CurrentStage() {
     </div>
   } else {
     <div class="stage">
-      match @stage {
+      match stages.current {
         :paint => <PaintStage/>
         :carve => <CarveStage/>
         :print => <PrintStage/>
@@ -69,11 +65,6 @@ view CurrentStage() {
       }
     </div>
   }
-}
-
-fn go_to(next: Stage) {
-  painter.cancel()
-  @stage = next
 }
 
 view UndoButtons() {

@@ -23,3 +23,20 @@ test "a saved study that can't be read is set aside, and not overwritten" {
   expect tab.is_visible("10 inks on 4 blocks")
   expect tab.stored(:local, "woodblock-study.unread") == "smudged"
 }
+
+test "every stage fits a phone and a tablet" {
+  set_time_limit(120s)
+  tab = open_tab("/")
+  tab.resize(each(360, 820), 800)
+  for stage in ["Paint", "Carve", "Print", "Slip"] {
+    tab.click(stage)
+    expect not tab.overflows_horizontally(css("html"))
+  }
+}
+
+test "the page survives being used at random" {
+  set_time_limit(120s)
+  tab = open_with(four_inks())
+  tab.click(each("Paint", "Print"))
+  tab.run_random_steps(40)
+}

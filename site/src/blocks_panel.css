@@ -29,4 +29,13 @@ hgroup p { font-size: 0.8125rem; }
   list-style: none;
 }
 
-.blocks li { display: grid; grid-template-columns: 6rem 1fr; gap: 0.7rem; align-items: start; line-height: 1.3; }
+.blocks button {
+  display: grid;
+  grid-template-columns: 6rem minmax(0, 1fr);
+  align-items: start;
+  gap: 0.7rem;
+  width: 100%;
+  padding: 0;
+  line-height: 1.3;
+  text-align: start;
+}

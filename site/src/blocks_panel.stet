@@ -3,6 +3,7 @@ import ./block { Block, InkNames }
 import ./grid { cell_mm }
 import ./separation { separate }
 import ./spacing { max_distance }
+import ./stages
 import ./studio
 
 pub view BlocksPanel() {
@@ -23,12 +24,20 @@ pub view BlocksPanel() {
     <ol class="blocks">
       for i, guide in studio.guides key i {
         <li>
-          <Block guide={guide} aria-hidden="true"/>
-          <div><b>"Block {i + 1}"</b><InkNames guide={guide}/></div>
+          <button class="plain" on.click={open_guide(i)}>
+            <Block guide={guide} aria-hidden="true"/>
+            <span><b>"Block {i + 1}"</b><InkNames guide={guide}/></span>
+          </button>
         </li>
       }
     </ol>
   </aside>
+}
+
+// On a narrow screen, this panel is far below the stage.
+fn open_guide(block: Size) {
+  stages.show_guide(block)
+  Window.scroll_into_view("guide")
 }
 
 fn saving(inks: Int, blocks: Int) -> Text {

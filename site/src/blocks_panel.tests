@@ -34,3 +34,10 @@ test "a blank sheet needs no blocks" {
   tab = open_with(samples.blank().inks)
   expect tab.is_visible("No blocks yet") and blocks(tab).is_empty()
 }
+
+test "a block opens its carving guide" {
+  tab = open_with(four_inks())
+  tab.click(css(".blocks button", showing: "Gray"))
+  expect tab.attribute(css("main .face"), "d") == "M400 64h16v8h-16z"
+  expect tab.attribute(css(".proof .patch"), "d") == "M32 64h16v8h-16z"
+}

@@ -1,26 +1,36 @@
 import icons { Icon }
 import ./block { Block, BlockChoices }
 import ./board
+import ./design { picture_of }
 import ./downloads
 import ./grid { cell_count, cell_mm }
+import ./guide { print }
 import ./shapes
+import ./sheet { Sheet }
+import ./stages
 import ./studio
 
 pub view CarveStage() {
-  var chosen: Size = 0
   var shows_brushes = true
-  live shown = min(@chosen, studio.guides.size - 1)
+  live shown = min(stages.chosen_guide, studio.guides.size - 1)
   live guide = studio.guides[@shown]
 
   <section class="panel">
     <h2>"Carving guides"</h2>
-    <div class="choices"><BlockChoices chosen={@shown} on.choose={@chosen = value}/></div>
+    <div class="choices"><BlockChoices chosen={@shown} on.choose={stages.show_guide(value)}/></div>
     <small>
-      "Paper goes on the block face down, so each guide is reversed. Leave the colored areas standing, and clear the rest."
+      "Paper goes on the block face down, so each guide is reversed. Leave the outlined areas standing, and clear the rest."
     </small>
     <small>
-      "The two dark notches are the kentō, which align the sheet. They're reversed with the picture."
+      "The two dark notches are the kentō, which align the sheet on the dashed line. They're reversed with the picture."
     </small>
+    <figure class="proof">
+      <Sheet
+        patches={shapes.picture_patches(picture_of(print([@guide], studio.inks)))}
+        aria-hidden="true"
+      />
+      <figcaption class="caption">"What block {@shown + 1} prints by itself"</figcaption>
+    </figure>
   </section>
   <div class="work">
     <div class="spread">
@@ -31,8 +41,9 @@ pub view CarveStage() {
         <Icon name={icons.download}/>"Download this guide"
       </button>
     </div>
-    <Block guide={@guide} role="img" aria-label="Carving guide for block {@shown + 1}">
-      if @shows_brushes and @guide.faces.size > 1 {
+    <Block guide={@guide} id="guide" role="img" aria-label="Carving guide for block {@shown + 1}">
+      <path class="sheet-edge" d={shapes.path([board.sheet])}/>
+      if @shows_brushes {
         // Each band reaches half the distance, so two of them can meet but never cross.
         for face in @guide.faces {
           <path

@@ -13,6 +13,10 @@ pub fn Guide.carries(self, ink: Int) -> Bool { @faces.any(face => face.ink == in
 
 pub fn Guide.raised_cells(self) -> Int { @faces.sum(face => grid.size_of(face.area)) }
 
+pub fn Guide.ink_names(self, inks: [Ink]) -> Text {
+  @faces.map(face => inks[face.ink].label()).join(", ")
+}
+
 // Each face is its ink's mirror image, and so is each alignment mark.
 pub spec fn is_reversed(guide: Guide, inks: [Ink]) -> Bool {
   has_reversed_faces = every face in guide.faces {

@@ -34,7 +34,8 @@ test "the table has each block, with the barest first" {
   tab = open_slip()
   tab.type("Across", "0")
   tab.type("Up or down", "1")
-  expect tab.texts(css("tbody tr")) == ["3 40 16 56", "1 32 32 32", "2 16 0 16"]
+  expect tab.texts(css("tbody tr"))
+    == ["3 Black, Cyan 40 16 56", "1 Yellow 32 32 32", "2 Gray 16 0 16"]
 }
 
 test "dragging the picture moves the impression, up to the limit" {

@@ -18,7 +18,7 @@ pub fn guide_svg(guide: Guide, inks: [Ink]) -> Html {
   }
 
   parts.push("<path d='{shapes.path(guide.marks)}' fill='black'/>")
-  names = guide.faces.map(face => inks[face.ink].label()).join(", ")
+  names = guide.ink_names(inks)
   parts.push("<text x='{board.margin}' y='12' font-size='4'>Already reversed. {names}</text>")
   document(parts)
 }
