@@ -1,5 +1,6 @@
 import test_tabs { css, open_blank_tab, open_tab }
-import ./bench { drawn, four_inks, open_with }
+import ./bench { drawn, four_inks, open_with, paint }
+import ./sketches { box, ink }
 
 with test_tabs
 
@@ -39,4 +40,20 @@ test "the page survives being used at random" {
   tab = open_with(four_inks())
   tab.click(each("Paint", "Print"))
   tab.run_random_steps(40)
+}
+
+// Large areas that never touch take the longest to measure.
+test "twelve large inks can be painted on, regrouped and slipped" {
+  set_time_limit(120s)
+  tab = open_with(List.filled_by(12, i => ink("Wash {i}", "#eeddcc", box(i % 2 * 26, 0, 22, 32))))
+  expect tab.is_visible("12 inks on 6 blocks")
+  paint(tab, (23, 31), (23, 30))
+  expect tab.is_visible("12 inks on 7 blocks")
+  tab.type("Strength", "50")
+  expect tab.is_visible("50%")
+  tab.type("Distance", "5")
+  expect tab.is_visible("12 inks on 12 blocks")
+  tab.click("Slip")
+  tab.type("Across", "3")
+  expect tab.count(css("tbody tr")) == 12
 }

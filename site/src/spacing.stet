@@ -1,6 +1,6 @@
 // How far apart areas lie. A gap is the bare wood between two cells, in a straight line from edge
 // to edge, since that's the room that a brush has. Gaps are kept squared, so nothing is rounded.
-import ./grid { Area, Cell, cell_count, column_of, row_of }
+import ./grid { Area, Cell, cell_count, column_of, columns, row_of }
 
 pub const max_distance = 12
 
@@ -45,20 +45,16 @@ pub fn narrowest_gap(one: Area, other: Area) -> Gap? {
     leaves_room(result, distance) == are_apart(one, other, distance)
   }
 
-  (starts, ends) = (grid.cells_in(one), grid.cells_in(other))
+  (starts, runs) = (grid.cells_in(one), runs_in(other))
   var narrowest: Gap? = none
   for i, from in starts {
-    invariant every start in starts[..i] {
-      every end in ends { is_no_wider(narrowest, start, end) }
-    }
+    invariant every start in starts[..i] { beats_runs(narrowest, start, runs) }
 
-    for j, to in ends {
-      invariant every start in starts[..i] {
-        every end in ends { is_no_wider(narrowest, start, end) }
-      }
+    for j, run in runs {
+      invariant every start in starts[..i] { beats_runs(narrowest, start, runs) }
+      invariant beats_runs(narrowest, from, runs[..j])
 
-      invariant every end in ends[..j] { is_no_wider(narrowest, from, end) }
-
+      to = run.nearest_to(from)
       squared = squared_gap(from, to)
       if squared == 0 { return Gap { from, to, squared } }
       if narrowest is some(gap) and gap.squared <= squared { continue }
@@ -67,6 +63,46 @@ pub fn narrowest_gap(one: Area, other: Area) -> Gap? {
   }
 
   narrowest
+}
+
+// Covered cells that are side by side in one row. Only the nearest of them has to be measured to.
+data Run { first: Cell, last: Cell } where first <= last and row_of(first) == row_of(last)
+
+fn runs_in(area: Area) -> List<Run> {
+  claim every cell in 0..cell_count {
+    area[cell] == any run in result { run.first <= cell <= run.last }
+  }
+
+  var runs = List<Run>()
+  var first = 0
+  for cell in 0..cell_count {
+    invariant first <= cell and first / columns == cell / columns
+    invariant every open in first..cell { area[open] }
+    invariant first == cell or area[cell]
+    invariant every run in runs { run.last < first }
+    invariant every done in 0..first {
+      area[done] == any run in runs { run.first <= done <= run.last }
+    }
+
+    if area[cell] and column_of(cell) < columns - 1 and area[cell + 1] { continue }
+    if area[cell] { runs.push(Run { first, last: cell }) }
+    first = cell + 1
+  }
+
+  runs
+}
+
+fn Run.nearest_to(self, from: Cell) -> Cell {
+  claim @first <= result <= @last
+  claim every to in @first..=@last { squared_gap(from, result) <= squared_gap(from, to) }
+
+  grid.cell_at(column_of(from), row_of(@first)).clamp(@first, @last)
+}
+
+spec fn beats_runs(found: Gap?, from: Cell, runs: [Run]) -> Bool {
+  every run in runs {
+    every to in run.first..=run.last { is_no_wider(found, from, to) }
+  }
 }
 
 spec fn is_no_wider(found: Gap?, from: Cell, to: Cell) -> Bool {
