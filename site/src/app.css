@@ -36,5 +36,9 @@ header :global([role="tab"]) { font: bold 1.2rem var(--font-heading); }
   header .row { --gap: 0; }
   header :global([role="tablist"]) { gap: 0.7rem; }
   header :global([role="tab"]) { font-size: 0.95rem; }
+
+  /* A stage's controls come straight after its picture, and its reports after those. */
+  .stage > :global(.work) { display: contents; }
   .stage > :global(.panel) { order: 1; }
+  .stage > :global(.work > .panel) { order: 2; }
 }

@@ -14,6 +14,7 @@ pub view CarveStage() {
   var shows_brushes = true
   live shown = min(stages.chosen_guide, studio.guides.size - 1)
   live guide = studio.guides[@shown]
+  live is_shared = @guide.faces.size > 1
 
   <section class="panel">
     <h2>"Carving guides"</h2>
@@ -34,16 +35,21 @@ pub view CarveStage() {
   </section>
   <div class="work">
     <div class="spread">
-      <label>
-        <input type="checkbox" role="switch" checked={edit @shows_brushes}/>"Show each brush's room"
-      </label>
+      if @is_shared {
+        <label>
+          <input type="checkbox" role="switch" checked={edit @shows_brushes}/>
+          "Show each brush's room"
+        </label>
+      } else {
+        <span class="muted">"This block has one ink."</span>
+      }
       <button class="primary" on.click={downloads.save_guide(@shown)}>
         <Icon name={icons.download}/>"Download this guide"
       </button>
     </div>
     <Block guide={@guide} id="guide" role="img" aria-label="Carving guide for block {@shown + 1}">
       <path class="sheet-edge" d={shapes.path([board.sheet])}/>
-      if @shows_brushes {
+      if @is_shared and @shows_brushes {
         // Each band reaches half the distance, so two of them can meet but never cross.
         for face in @guide.faces {
           <path

@@ -20,7 +20,7 @@ pub view PaintStage() {
   <div class="work">
     <div class="spread">
       <Tools/>
-      <label>
+      <label data-tip="Shades where another ink would be too close to share">
         <input type="checkbox" role="switch" checked={edit @shows_clearance}/>"Show clearance"
       </label>
     </div>

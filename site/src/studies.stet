@@ -81,7 +81,7 @@ view Gallery(on.choose: Design) {
     for sample in [samples.blank()] + samples.all() key sample.title {
       <button class="plain" on.click={on.choose(sample)}>
         <Sheet patches={shapes.picture_patches(design.picture_of(sample.inks))} aria-hidden="true"/>
-        {sample.title}
+        if sample == samples.blank() { "Blank sheet" } else { {sample.title} }
       </button>
     }
   </div>

@@ -17,7 +17,7 @@ test "a blank study can be opened from any stage" {
   tab.click(each("Carve", "Print", "Slip"))
   tab.click("Block 3")
   tab.click("Studies")
-  tab.click("Untitled study")
+  tab.click("Blank sheet")
   expect tab.is_visible("The sheet is still blank")
   tab.click("Undo")
   expect tab.count(css(".choices button")) == 3
@@ -31,7 +31,7 @@ test "a saved file opens again, with its title and its distance" {
   tab.click("Save as a file")
   file = tab.downloads()[0]
   expect file.name == "Stripes - study.json"
-  tab.click("Untitled study")
+  tab.click("Blank sheet")
 
   tab.click("Studies")
   tab.add_file(file.name, "application/json", file.body)
