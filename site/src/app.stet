@@ -40,7 +40,14 @@ view Page() {
         <button on.click={@shows_studies = true}><Icon name={icons.images}/>"Studies"</button>
       </div>
     </header>
-    <main><tabs.Panel id="stages"><CurrentStage/></tabs.Panel></main>
+    <main>
+      if studio.is_unreadable {
+        <p class="alert warning" role="alert">
+          "The study saved in this browser couldn't be read, so this is a sample."
+        </p>
+      }
+      <tabs.Panel id="stages"><CurrentStage/></tabs.Panel>
+    </main>
     <BlocksPanel/>
     if @shows_studies { <StudiesDialog on.close={@shows_studies = false}/> }
     <toasts.ToastList/>

@@ -20,6 +20,7 @@ test "a saved study that can't be read is set aside, and not overwritten" {
   tab = open_blank_tab()
   tab.store(:local, "woodblock-study", "smudged")
   tab.visit("/")
+  expect tab.has_text(css(".alert"), "couldn't be read")
   tab.type("Distance", "1")
   expect tab.is_visible("10 inks on 4 blocks")
   expect tab.stored(:local, "woodblock-study.unread") == "smudged"

@@ -29,6 +29,7 @@ var chosen_ink: Size = 0
 pub var revision = 0
 
 pub live study = @slot.value.study() else panic("only a readable study gets into the slot")
+pub live is_unreadable = @slot.is_unreadable
 pub live inks = @study.design.inks
 pub live gaps = Survey(@inks)
 pub live guides = separate(@gaps, @study.distance, @study.order)
