@@ -20,7 +20,7 @@ pub view SlipTable(shift: Slip) {
 
   <section class="panel">
     <h2>"The same slip on each block, in mm²"</h2>
-    <data_table.Table table={@table} label="Flaws by block" cards={false}>
+    <data_table.Table table={@table} label="Flaws by block">
       view cell(risk, field) {
         match field {
           "bare" => "{risk.bare.with_commas()}"
