@@ -52,6 +52,15 @@ pub fn guide_for(inks: [Ink], block_of: [Int], block: Int) -> Guide {
 // Only the names and colors are taken from `inks`.
 pub fn print(guides: [Guide], inks: [Ink]) -> List<Ink> {
   claim result.size == inks.size
+
+  // Ink lands wherever there's raised wood under it, and nowhere else.
+  claim every ink in 0..inks.size {
+    every cell: Cell {
+      result[ink].area[cell] == any guide in guides { leaves(guide.faces, ink, cell) }
+    }
+  }
+
+  // So with true guides, each ink is either printed as it was painted, or not yet printed at all.
   claim if every guide in guides { is_reversed(guide, inks) } {
     every ink in 0..inks.size {
       result[ink]
@@ -96,6 +105,7 @@ fn press(edit inked: Area, faces: [Face], ink: Size) {
   }
 }
 
-spec fn leaves(faces: [Face], ink: Size, cell: Cell) -> Bool {
+// Whether these faces leave this ink on this cell of the sheet.
+pub spec fn leaves(faces: [Face], ink: Size, cell: Cell) -> Bool {
   any face in faces { face.ink == ink and face.area[grid.opposite(cell)] }
 }
