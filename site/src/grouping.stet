@@ -37,6 +37,7 @@ pub fn fewest_blocks(clashes: Clashes) -> Grouping {
   }
 
   for block_count in 0..clashes.size {
+    // Every smaller count has been ruled out, so the first answer is the best.
     invariant every fewer in 0..block_count { is_dead_end(clashes, [], fewer) }
 
     if place_rest(clashes, [], 0, block_count) is some(block_of) {

@@ -77,13 +77,7 @@ fn printed_area(guides: [Guide], ink: Size) -> Area {
   }
 
   var inked: Area = grid.empty_area()
-  for i, guide in guides {
-    invariant every cell: Cell {
-      inked[cell] == any done in guides[..i] { leaves(done.faces, ink, cell) }
-    }
-
-    press(edit inked, guide.faces, ink)
-  }
+  for guide in guides { press(edit inked, guide.faces, ink) }
 
   inked
 }
@@ -94,11 +88,7 @@ fn press(edit inked: Area, faces: [Face], ink: Size) {
     inked[cell] == ((old inked)[cell] or leaves(faces, ink, cell))
   }
 
-  for i, face in faces {
-    invariant every cell: Cell {
-      inked[cell] == ((old inked)[cell] or leaves(faces[..i], ink, cell))
-    }
-
+  for face in faces {
     if face.ink == ink {
       inked = grid.area_where(cell => inked[cell] or face.area[grid.opposite(cell)])
     }

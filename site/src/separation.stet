@@ -95,6 +95,7 @@ proof fn rebuilds(guides: [Guide], inks: [Ink]) {
   require carries_each_once(guides, inks) and every guide in guides { is_reversed(guide, inks) }
   claim print(guides, inks) == inks
 
+  // A used ink is on some guide, and an unused one is the same whether or not it's printed.
   prove every ink in 0..inks.size { print(guides, inks)[ink] == inks[ink] } by {
     prove guides.any(guide => guide.carries(ink)) == inks[ink].is_used()
     prove if not inks[ink].is_used() { inks[ink].wiped() == inks[ink] }

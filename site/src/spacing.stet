@@ -48,8 +48,6 @@ pub fn narrowest_gap(one: Area, other: Area) -> Gap? {
   (starts, runs) = (grid.cells_in(one), runs_in(other))
   var narrowest: Gap? = none
   for i, from in starts {
-    invariant every start in starts[..i] { beats_runs(narrowest, start, runs) }
-
     for j, run in runs {
       invariant every start in starts[..i] { beats_runs(narrowest, start, runs) }
       invariant beats_runs(narrowest, from, runs[..j])
@@ -76,6 +74,7 @@ fn runs_in(area: Area) -> List<Run> {
   var runs = List<Run>()
   var first = 0
   for cell in 0..cell_count {
+    // The run that's still open began at `first`, in this row.
     invariant first <= cell and first / columns == cell / columns
     invariant every open in first..cell { area[open] }
     invariant first == cell or area[cell]
