@@ -37,6 +37,7 @@ test "a blank sheet needs no blocks" {
 
 test "a block opens its carving guide" {
   tab = open_with(four_inks())
+  expect tab.attribute(css(".blocks li:nth-child(2) .face"), "d") == "M400 64h16v8h-16z"
   tab.click(css(".blocks button", showing: "Gray"))
   expect tab.attribute(css("main .face"), "d") == "M400 64h16v8h-16z"
   expect tab.attribute(css(".proof .patch"), "d") == "M32 64h16v8h-16z"

@@ -6,6 +6,7 @@ with test_tabs
 
 // Gray is in the two leftmost columns, so it's carved in the two rightmost.
 const gray_face = "M400 64h16v8h-16z"
+const gray_outline = "M400 64h8M400 72h8M400 64v8M408 64h8M408 72h8M416 64v8"
 const reversed_marks = "M432 280h8v32h-8zM408 304h24v8h-24zM120 304h32v8h-32z"
 
 test "a guide is reversed, marks and all, on the screen and in its file" {
@@ -13,13 +14,22 @@ test "a guide is reversed, marks and all, on the screen and in its file" {
   tab.click("Carve")
   tab.click("Block 2")
   expect tab.attribute(css("main .face"), "d") == gray_face
+  expect tab.attribute(css("main .face"), "fill") == "#7e7b73ff"
+  expect tab.attribute(css("main .cut"), "d") == gray_outline
   expect tab.attribute(css("main .marks"), "d") == reversed_marks
   expect tab.has_text(css(".caption"), "Leave 2 of 1,536 cells standing.")
 
   tab.click("Download this guide")
   file = tab.downloads()[0]
   expect file.name == "Trial - block 2.svg"
-  for part in [gray_face, reversed_marks, `width="448mm"`, "reversed. Gray<"] {
+  for part in [
+    gray_face,
+    gray_outline,
+    "#7e7b73",
+    reversed_marks,
+    `width="448mm"`,
+    "reversed. Gray<",
+  ] {
     expect file.body.contains(part)
   }
 }
@@ -38,7 +48,7 @@ test "if the block on show is regrouped away, the last one is shown" {
   tab.click("Block 3")
   tab.type("Distance", "2")
   expect tab.is_visible(role(:img, "Carving guide for block 2"))
-  expect tab.count(css(".brush-room")) == 3
+  expect tab.count(css(".brush-room[stroke-width='16']")) == 3
   expect tab.has_text(css(".caption"), "Leave 16 of")
 }
 

@@ -70,6 +70,16 @@ test "the keys paint while Space is held" {
   expect tab.is_visible("Column 26, row 17: bare paper")
 }
 
+test "a stroke by the keys is dropped when the focus leaves" {
+  tab = open_with(four_inks())
+  tab.focus("Painting sheet")
+  tab.key_down("space")
+  expect drawn(tab, black) != first_black
+  tab.focus("Width")
+  tab.key_up("space")
+  expect drawn(tab, black) == first_black
+}
+
 test "the inks under the pointer are named" {
   tab = open_with(four_inks())
   point_at_cell(tab, 4, 2)

@@ -25,6 +25,8 @@ test "the clearance reaches the distance on each side of the outline" {
   tab = open_with(four_inks())
   tab.click("Show clearance")
   expect tab.attribute(css(".reach"), "stroke-width") == "48"
+  tab.click("Paint with Gray")
+  expect tab.attribute(css(".clearance :first-child"), "d") == "M32 64h16v8h-16z"
 }
 
 test "an ink that's unused or alone has no gaps" {
