@@ -40,7 +40,7 @@ output { font-variant-numeric: tabular-nums; }
   display: grid;
   grid-template-columns: minmax(0, 1fr);
   gap: 0.7rem;
-  width: min(100%, max(36rem, (100dvh - 12rem) * 416 / 288));
+  width: min(100%, max(42rem, (100dvh - 21rem) * 416 / 288));
   margin-inline: auto;
 }
 
