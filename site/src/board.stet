@@ -20,6 +20,10 @@ pub const marks: List<Rect> = [
 ]
 
 pub fn cell_rect(column: Column, row: Row) -> Rect {
+  // Cells are 8 mm squares, with nothing between them.
+  claim (result.width, result.height) == (8, 8)
+  claim result.left - margin == 8 * column and result.top - margin == 8 * row
+
   Rect {
     left: margin + column * cell_mm,
     top: margin + row * cell_mm,

@@ -13,6 +13,7 @@ pub data Gap { from: Cell, to: Cell, squared: Int }
 // The number of whole columns between two columns, or of rows between two rows.
 fn lines_between(one: Int, other: Int) -> Int { max((one - other).abs() - 1, 0) }
 
+// ruler.stet proves that this is the bare wood between the two cells on the board.
 pub fn squared_gap(one: Cell, other: Cell) -> Int {
   across = lines_between(column_of(one), column_of(other))
   down = lines_between(row_of(one), row_of(other))
