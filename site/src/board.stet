@@ -44,3 +44,51 @@ pub spec fn is_mirror_image(one: Rect, other: Rect) -> Bool {
 pub proof fn cells_turn_with_the_board(column: Column, row: Row) {
   claim is_mirror_image(cell_rect(columns - 1 - column, row), cell_rect(column, row))
 }
+
+spec fn right(rect: Rect) -> Int { rect.left + rect.width }
+spec fn bottom(rect: Rect) -> Int { rect.top + rect.height }
+
+spec fn is_within(inner: Rect, outer: Rect) -> Bool {
+  outer.left <= inner.left < right(inner) <= right(outer)
+    and outer.top <= inner.top < bottom(inner) <= bottom(outer)
+}
+
+// A strip this wide runs between them. If that's 0, they may touch but don't overlap.
+spec fn are_clear(one: Rect, other: Rect, mm: Int) -> Bool {
+  right(one) + mm <= other.left
+    or right(other) + mm <= one.left
+    or bottom(one) + mm <= other.top
+    or bottom(other) + mm <= one.top
+}
+
+// A sheet that's pushed against the marks can only be in its place. Otherwise each block would
+// print somewhere else.
+pub proof fn marks_hold_the_sheet() {
+  spec side = marks[0]
+  spec foot = marks[1]
+  spec stop = marks[2]
+
+  // The L runs along the sheet's left and bottom edges, right up to their corner.
+  claim right(side) == sheet.left and sheet.top <= side.top < bottom(sheet) <= bottom(side)
+  claim foot.top == bottom(sheet) and foot.left <= sheet.left < right(foot)
+
+  // The stop is on the far half of the bottom edge, so the sheet can't swing about its corner.
+  claim stop.top == bottom(sheet)
+    and sheet.left + sheet.width / 2 <= stop.left < right(stop) <= right(sheet)
+}
+
+// On a guide too, the marks are all on the wood, and none is under the paper. They're 16 mm from
+// any cell, so they neither cut into the picture nor pick up its ink.
+pub proof fn marks_are_clear_of_the_picture(column: Column, row: Row) {
+  spec wood = Rect { left: 0, top: 0, width, height }
+  spec cell = cell_rect(column, row)
+  claim is_within(cell, sheet) and is_within(sheet, wood)
+  claim every mark in marks {
+    every placed in [mark, mark.mirrored()] {
+      is_within(placed, wood) and are_clear(placed, sheet, 0) and are_clear(placed, cell, 16)
+    }
+  }
+}
+
+// The sheet covers the same wood when it's face down, so the reversed marks hold it just as well.
+claim is_mirror_image(sheet, sheet)
