@@ -29,6 +29,33 @@ pub spec fn carries_each_once(guides: [Guide], inks: [Ink]) -> Bool {
   }
 }
 
+pub spec fn is_in_order(guides: [Guide], inks: [Ink], order: Order) -> Bool {
+  every later in 0..guides.size {
+    every earlier in 0..later { may_precede(guides[earlier], guides[later], inks, order) }
+  }
+}
+
+spec fn may_precede(first: Guide, second: Guide, inks: [Ink], order: Order) -> Bool {
+  match order {
+    :lightest_first => is_as_dark(second, first, inks)
+    :darkest_first => is_as_dark(first, second, inks)
+    :smallest_first => inked_cells(first) <= inked_cells(second)
+  }
+}
+
+// One block has an ink that's at least as dark as all of the other's.
+spec fn is_as_dark(one: Guide, other: Guide, inks: [Ink]) -> Bool {
+  any darkest in one.faces {
+    every face in other.faces {
+      inks[darkest.ink].tint().brightness() <= inks[face.ink].tint().brightness()
+    }
+  }
+}
+
+spec fn inked_cells(guide: Guide) -> Int {
+  guide.faces.sum(face => face.area.count(is_raised => is_raised))
+}
+
 pub fn separate(survey: Survey, distance: Distance, order: Order) -> List<Guide> {
   // Two inks share a block only if all their cells are at least the distance apart.
   claim every guide in result {
@@ -55,8 +82,11 @@ pub fn separate(survey: Survey, distance: Distance, order: Order) -> List<Guide>
     every rival: List<Int> { not is_allowed(survey.inks, distance, rival, fewer) }
   }
 
+  // The blocks are in the order that was asked for, and all of a block's inks count toward that.
+  claim is_in_order(result, survey.inks, order)
+
   var guides = guides_for(survey.inks, grouping.fewest_blocks(survey.clashes(distance)))
-  guides.sort_by(guide => rank(guide, survey.inks, order))
+  put_in_order(edit guides, survey.inks, order)
   proof rebuilds(guides, survey.inks)
   guides
 }
@@ -80,8 +110,17 @@ fn guides_for(inks: [Ink], chosen: Grouping) -> List<Guide> {
   guides
 }
 
+fn put_in_order(edit guides: List<Guide>, inks: [Ink], order: Order) {
+  claim is_permutation(guides, old guides)
+  claim is_in_order(guides, inks, order)
+
+  guides.sort_by(guide => rank(guide, inks, order))
+}
+
 // The lowest is printed first. A block counts as being as dark as its darkest ink.
 fn rank(guide: Guide, inks: [Ink], order: Order) -> Int {
+  claim if order == :smallest_first { result == inked_cells(guide) }
+
   brightness =
     guide.faces.map(face => inks[face.ink].tint().brightness()).min() else panic("a blank block")
   match order {
