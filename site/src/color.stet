@@ -37,5 +37,17 @@ fn filtered(light: u8, pigment: u8, strength: Strength) -> u8 {
   u8(Int(light) - absorbed)
 }
 
+pub spec fn is_no_lighter(one: Color, other: Color) -> Bool {
+  one.red <= other.red and one.green <= other.green and one.blue <= other.blue
+}
+
+// An ink is transparent, so what was darker before a coat is no lighter after it.
+pub proof fn shows_through(dark: Color, light: Color, pigment: Color, strength: Strength) {
+  about is_no_lighter(dark.under(pigment, strength), light.under(pigment, strength))
+  claim if is_no_lighter(dark, light) {
+    is_no_lighter(dark.under(pigment, strength), light.under(pigment, strength))
+  }
+}
+
 // How bright it looks, from 0 to 255,000.
 pub fn Color.brightness(self) -> Int { 299 * Int(@red) + 587 * Int(@green) + 114 * Int(@blue) }
