@@ -2,7 +2,7 @@
 // places as the finished print is seen. A carving guide has them reversed.
 import ./grid { Column, Row, cell_mm, columns, rows }
 
-pub data Rect { left: Int, top: Int, width: Int, height: Int }
+pub data Rect { left: Int, top: Int, width: Size, height: Size }
 
 // From the edge of the board to the picture.
 pub const margin = 32
