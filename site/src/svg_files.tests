@@ -1,0 +1,21 @@
+import ./design { picture_of }
+import ./guide { guide_for }
+import ./sketches { Doodle, inks_of }
+import ./tracing { Traced, drawings_in }
+
+test "a guide's file has every one of its inks, reversed and at full size" (doodle: Doodle) {
+  inks = inks_of(doodle)
+  all_on_one = guide_for(inks, List.filled(inks.size, 0), 0)
+  [drawing] = drawings_in(guide_svg(all_on_one, inks).text()) else panic("not one drawing")
+
+  painted = inks.filter(ink => ink.area.has(true))
+  expect drawing.faces().map(face => face.printed())
+    == painted.map(ink => Traced { fill: ink.tint().hex(), area: ink.area })
+  expect drawing.caption == "Already reversed. {painted.map(ink => ink.name).join(", ")}"
+}
+
+test "a picture's file has each cell in its color, at full size" (doodle: Doodle) {
+  picture = picture_of(inks_of(doodle))
+  [drawing] = drawings_in(picture_svg(picture).text()) else panic("not one drawing")
+  expect drawing.colors() == picture.map(color => color.hex())
+}
