@@ -42,6 +42,16 @@ test "an ink's name can't break its guide's file" {
   expect tab.downloads()[0].body.contains("&lt;b&gt;Soot &amp; glue")
 }
 
+// XML forbids these, and a viewer would show an error in place of the guide.
+test "nor can a control character that's pasted into the name" {
+  tab = open_with(four_inks()[..1])
+  tab.type("Ink name", "")
+  tab.paste("Ink name", "Soot\u{b}glue")
+  tab.click("Carve")
+  tab.click("Download this guide")
+  expect tab.downloads()[0].text().contains("reversed. Soot\u{fffd}glue<")
+}
+
 test "if the block on show is regrouped away, the last one is shown" {
   tab = open_with(four_inks())
   tab.click("Carve")

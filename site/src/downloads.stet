@@ -7,7 +7,7 @@ pub fn save_guide(block: Size) {
   offer(
     "block {block + 1}.svg",
     "image/svg+xml",
-    svg_files.guide_svg(studio.guides[block], studio.inks).text(),
+    svg_files.guide_svg(studio.guides[block], studio.inks).xml(),
   )
 }
 
@@ -15,7 +15,7 @@ pub fn save_impression(count: Size) {
   offer(
     "impression {count}.svg",
     "image/svg+xml",
-    svg_files.picture_svg(studio.impressions[count]).text(),
+    svg_files.picture_svg(studio.impressions[count]).xml(),
   )
 }
 
