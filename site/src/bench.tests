@@ -3,6 +3,7 @@ import test_tabs { BrowserTab, css, open_blank_tab }
 import ./design { Design, Inks }
 import ./sketches { box, ink }
 import ./study_file { Study }
+import ./tracing { trace_picture }
 
 // Yellow and Cyan overlap in columns 4 and 5. Black is 4 cells from Cyan, and 8 from Yellow. Gray
 // touches the bottom of Yellow, and is 2 cells from Cyan and 12 from Black.
@@ -33,6 +34,23 @@ pub fn drawn(tab: BrowserTab, hex: Str) -> Text {
   } else {
     tab.attribute(patch, "d") else panic("a patch has no path")
   }
+}
+
+// The color of each cell of a sheet.
+pub fn picture_on_screen(tab: BrowserTab, svg: Str) -> List<Text> {
+  layers = List.filled_by(1 + tab.count(css("{svg} > .patch")), i => {
+    layer = css("{svg} > :nth-child({i + 1})")
+    fill = tab.attribute(layer, "fill") else panic("a layer has no color")
+    (opaque(fill), tab.attribute(layer, "d") else panic("a layer has no path"))
+  })
+
+  trace_picture(layers)
+}
+
+// A view writes a color with its opacity, which has to be full.
+pub fn opaque(fill: Str) -> Text {
+  expect fill[7..] == "ff"
+  fill[..7]
 }
 
 pub fn blocks(tab: BrowserTab) -> List<Text> { tab.texts(css(".blocks li")) }
