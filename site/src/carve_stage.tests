@@ -1,4 +1,4 @@
-import test_tabs { css, role }
+import test_tabs { BrowserTab, css, role }
 import ./bench { four_inks, open_with }
 import ./samples
 
@@ -32,6 +32,31 @@ test "a guide is reversed, marks and all, on the screen and in its file" {
   ] {
     expect file.body.contains(part)
   }
+}
+
+// Where the browser has put each match, in millimeters from the guide's top left corner.
+fn places_on(tab: BrowserTab, svg: Str, selector: Str) -> List<List<Int>> {
+  wood = tab.bounding_box(css(svg))
+  tab.bounding_boxes(css("{svg} {selector}")).map(found => {
+    [found.x - wood.x, found.y - wood.y, found.width, found.height].map(
+      pixels => (pixels * 448.0 / wood.width).round().to_int_clamped(-999, 999)
+    )
+  })
+}
+
+// A style could turn a guide back again, and leave its paths as they are.
+test "a guide is still reversed once it's laid out" {
+  set_time_limit(120s)
+  tab = open_with(four_inks())
+  tab.resize(each(360, 1280), 800)
+  tab.click("Carve")
+  tab.click("Block 3")
+  for svg in ["#guide", ".blocks li:nth-child(3) svg"] {
+    expect places_on(tab, svg, ".face") == [[296, 48, 8, 16], [336, 48, 48, 16]]
+    expect places_on(tab, svg, ".marks") == [[120, 280, 320, 32]]
+  }
+
+  expect places_on(tab, "#guide", ".sheet-edge") == [[16, 16, 416, 288]]
 }
 
 test "an ink's name can't break its guide's file" {
