@@ -35,6 +35,28 @@ test "tools are picked by their buttons or their keys" {
   expect drawn(tab, black) == "M152 72h8v8h-8z"
 }
 
+test "each tool has its key" {
+  tab = open_with(four_inks())
+  for (key, tool) in [
+    ("e", "Eraser"), ("r", "Box"), ("o", "Oval"), ("f", "Fill"), ("m", "Move"), ("b", "Brush"),
+  ] {
+    tab.press_in("Painting sheet", key)
+    expect tab.attribute(tool, "aria-pressed") == "true"
+  }
+}
+
+test "Undo goes back 200 steps" {
+  set_time_limit(120s)
+  tab = open_with(four_inks()[..1])
+  for step in 0..101 {
+    tab.type("Distance", "{step % 2 + 1}")
+    tab.type("Strength", "{if step == 0 { 5 } else { 50 + step % 2 }}")
+  }
+
+  for _ in 0..200 { tab.click("Undo") }
+  expect tab.is_disabled("Undo") and tab.value("Distance") == "1" and tab.value("Strength") == "5"
+}
+
 test "Escape or Undo drops just the stroke that's under way" {
   tab = open_with(four_inks())
   tab.type("Distance", "5")

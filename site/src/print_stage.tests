@@ -73,3 +73,14 @@ test "the schedule pairs each guide with the picture after it" {
   expect second.contains("M400 64h16v8h-16z") and second.contains("M32 64h16v8h-16z")
   expect third.contains("Block 3: Black 100%, Cyan 100%") and third.contains(green_overlap)
 }
+
+test "the schedule gives each ink's own strength, and the distance that was chosen" {
+  tab = open_with(four_inks())
+  tab.type("Strength", "85")
+  tab.type("Distance", "4")
+  tab.click("Print")
+  tab.click("Download the schedule")
+  schedule = tab.downloads()[0].text()
+  expect schedule.contains("Block 3: Black 85%, Cyan 100%<")
+    and schedule.contains("least 32 mm apart")
+}

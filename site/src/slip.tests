@@ -1,5 +1,5 @@
 import ./guide { guide_for }
-import ./sketches { box, ink }
+import ./sketches { Doodle, box, ink, inks_of }
 
 // The bare, altered and stray areas when the first ink slips and the second doesn't.
 fn flaws(moving: grid.Area, steady: grid.Area, slip: Slip) -> List<Int> {
@@ -48,4 +48,25 @@ test "the areas match a count of every square millimeter" (
   }
 
   expect flaws(moving.area(), steady.area(), slip) == [bare, altered, stray]
+}
+
+fn is_painted_at(painted: Ink, x: Int, y: Int) -> Bool {
+  32 <= x < 416 and 32 <= y < 288 and painted.area[(y - 32) / 8 * 48 + (x - 32) / 8]
+}
+
+test "all of a block's inks land out of place together, and no others do" (
+  doodle: Doodle,
+  slip: Slip,
+) {
+  inks = inks_of(doodle)
+  pieces = misprint(inks, guide_for(inks, List.filled_by(inks.size, i => i % 2), 0), slip)
+  expect pieces.sum(piece => piece.rect.width * piece.rect.height) == 400 * 272
+  for piece in pieces {
+    Rect { left, top, width, height } = piece.rect
+    for i, painted in inks {
+      (x, y) = if i % 2 == 0 { (left - slip.right, top - slip.down) } else { (left, top) }
+      expect piece.inks.has(i) == is_painted_at(painted, x, y)
+      expect piece.inks.has(i) == is_painted_at(painted, x + width - 1, y + height - 1)
+    }
+  }
 }

@@ -33,6 +33,15 @@ test "a fill doesn't leak through a diagonal" {
   expect drag(:fill, [(-1, 0)], dots(fence)) == dots(fence)
 }
 
+test "a fill stops at the edge of any ink" {
+  inks = [
+    ink("Black", "#000000", dots([])),
+    ink("Red", "#ff0000", box(0, 0, 9, 2)),
+    ink("Blue", "#0000ff", box(4, 0, 1, 2)),
+  ]
+  expect Stroke(:fill, 1, Spot { column: 8, row: 1 }, inks).applied_to(dots([])) == box(5, 0, 4, 2)
+}
+
 test "a move loses only what's off the grid when it ends" {
   expect drag(:move, [(9, 9), (-30, 9), (8, 11)], box(0, 0, 3, 1)) == box(0, 2, 2, 1)
 }

@@ -1,7 +1,19 @@
 import ./samples
+import ./sketches { Doodle, inks_of }
 
 test "a study reads back as it was written" {
   study = Study { design: samples.all()[each(0..3)], distance: 7, order: :smallest_first }
+  expect parse(write(study)) == study
+}
+
+test "so does any design, whatever it's called" (
+  doodle: Doodle,
+  name: Text,
+  distance: Distance,
+  order: Order,
+) {
+  inks = inks_of(doodle).map(ink => Ink { ..ink, name: name + ink.name })
+  study = Study { design: Design { title: name, inks }, distance, order }
   expect parse(write(study)) == study
 }
 
