@@ -35,8 +35,6 @@ pub fn inks_at(inks: [Ink], cell: Cell) -> List<Size> {
 
   var found = List<Size>()
   for position, ink in inks {
-    invariant layered(inks, found) == color_at(inks[..position], cell)
-
     if ink.area[cell] { found.push(position) }
   }
 

@@ -80,6 +80,8 @@ pub proof fn no_line_is_shorter(one: Cell, other: Cell, start: Point, end: Point
 
   spec near = nearest_point(one, other)
   spec far = nearest_point(other, one)
+
+  // Any line spans at least as much as the shortest one does, both across and down.
   some_line_is_as_short(one, other)
   square_grows((near.x - far.x).abs(), start.x - end.x)
   square_grows((near.y - far.y).abs(), start.y - end.y)
