@@ -16,6 +16,19 @@ pub fn four_inks() -> Inks {
   ]
 }
 
+// Four inks overlap in the middle, and the others are in the sheet's corners. One is unused.
+pub fn stacked_inks() -> Inks {
+  [
+    ink("Unused", "#123456", box(0, 0, 0, 0)),
+    ink("Rose", "#ffb0d0", box(10, 10, 9, 4)),
+    ink("Straw", "#fff0a0", box(12, 8, 3, 9)),
+    ink("Sky", "#a0e0ff", box(13, 11, 9, 9)),
+    ink("Ash", "#c0c0c0", box(14, 12, 2, 1)),
+    ink("Red", "#ff0000", box(0, 0, 2, 1)),
+    ink("Blue", "#0000ff", box(47, 30, 1, 2)),
+  ]
+}
+
 pub fn open_with(inks: Inks) -> BrowserTab {
   tab = open_blank_tab()
   tab.store(:local, "woodblock-study", study_file.write(Study {

@@ -18,6 +18,15 @@ test "the blocks follow the distance" {
   expect tab.value("Distance") == "11"
 }
 
+test "a shared block names each ink beside the color of its face" {
+  tab = open_with(four_inks())
+  for (place, name, color) in [(1, "Black", "0, 0, 0"), (2, "Cyan", "0, 244, 228")] {
+    entry = ".blocks li:nth-child(3) .ink-names > :nth-child({place})"
+    expect tab.texts(css(entry)) == [name]
+    expect tab.attribute(css("{entry} .swatch"), "style") == "background-color: rgb({color});"
+  }
+}
+
 test "inks that overlap never share" {
   tab = open_with(four_inks()[1..3])
   tab.type("Distance", "1")

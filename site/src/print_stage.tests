@@ -1,5 +1,5 @@
 import test_tabs { BrowserTab, css, wait }
-import ./bench { blocks, drawn, four_inks, open_with }
+import ./bench { blocks, drawn, four_inks, open_with, stacked_inks }
 
 with test_tabs
 
@@ -24,6 +24,13 @@ test "each impression adds its block's inks, the right way round" {
   tab.click("Block 2")
   expect drawn(tab, "#7e7b73") == "M32 64h16v8h-16z" and drawn(tab, "#00f400") == ""
   expect [1, 2, 3].map(n => tab.count(css(".strip button:nth-child({n}) .patch"))) == [1, 2, 5]
+}
+
+test "a cell doesn't match the study until it has the last of its inks" {
+  tab = open_with(stacked_inks()[..5])
+  tab.click("Print")
+  tab.click("After impression 3")
+  expect tab.is_visible("After impression 3 of 4, 1,534 of the 1,536 cells match the study.")
 }
 
 test "the download is the picture that's on show" {

@@ -63,10 +63,14 @@ test "all of a block's inks land out of place together, and no others do" (
   expect pieces.sum(piece => piece.rect.width * piece.rect.height) == 400 * 272
   for piece in pieces {
     Rect { left, top, width, height } = piece.rect
+    var meant = List<Size>()
     for i, painted in inks {
+      if is_painted_at(painted, left, top) { meant.push(i) }
       (x, y) = if i % 2 == 0 { (left - slip.right, top - slip.down) } else { (left, top) }
       expect piece.inks.has(i) == is_painted_at(painted, x, y)
       expect piece.inks.has(i) == is_painted_at(painted, x + width - 1, y + height - 1)
     }
+
+    expect (piece.flaw is none) == (piece.inks == meant)
   }
 }

@@ -1,5 +1,5 @@
 import test_tabs { BrowserTab, css }
-import ./bench { drawn, four_inks, open_with }
+import ./bench { drawn, four_inks, open_with, picture_on_screen, stacked_inks }
 
 with test_tabs
 
@@ -18,6 +18,15 @@ test "the slipped ink moves, and the others stay" {
   expect drawn(tab, "#000000") == "M144 48h8v8h-8zM144 56h8v8h-8z"
   expect tab.texts(css(".totals div"))
     == ["Bare paper 32 mm²", "Wrong color 32 mm²", "Stray ink 0 mm²"]
+}
+
+test "with no slip, the print is the study, however many inks overlap" {
+  tab = open_with(stacked_inks())
+  study = picture_on_screen(tab, ".easel")
+  tab.click("Slip")
+  tab.type("Across", "0")
+  tab.type("Up or down", "0")
+  expect picture_on_screen(tab, ".misprint") == study
 }
 
 test "inks that share a block slip together" {

@@ -1,28 +1,15 @@
 // Does the workshop's job from just what the page shows and downloads, and checks the spec's rules
 // on that. The proofs stop at the values that these are drawn from.
 import test_tabs { BrowserTab, css, wait }
-import ./bench { open_with, picture_on_screen }
+import ./bench { open_with, picture_on_screen, stacked_inks }
 import ./design { Ink, Inks, picture_of }
 import ./grid { Area }
 import ./samples
-import ./sketches { box, ink }
+import ./sketches { box }
 import ./spacing { leaves_room, narrowest_gap }
 import ./tracing { Drawing, Traced, cells_inside, drawings_in, expect_reversed_marks, trace_face }
 
 with test_tabs
-
-// Four inks overlap in the middle, and the others are in the sheet's corners. One is unused.
-fn stacked_inks() -> Inks {
-  [
-    ink("Unused", "#123456", box(0, 0, 0, 0)),
-    ink("Rose", "#ffb0d0", box(10, 10, 9, 4)),
-    ink("Straw", "#fff0a0", box(12, 8, 3, 9)),
-    ink("Sky", "#a0e0ff", box(13, 11, 9, 9)),
-    ink("Ash", "#c0c0c0", box(14, 12, 2, 1)),
-    ink("Red", "#ff0000", box(0, 0, 2, 1)),
-    ink("Blue", "#0000ff", box(47, 30, 1, 2)),
-  ]
-}
 
 // Each study, with a distance and an order to choose on the page.
 fn each_job() -> (Inks, Int, Text) {
