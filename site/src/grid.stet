@@ -28,6 +28,8 @@ pub fn area_where(is_covered: fn(Cell) -> Bool) -> Area {
 
 // Nothing is covered beyond the grid's edges.
 pub fn covers(area: Area, column: Int, row: Int) -> Bool {
+  claim result == (0 <= column < columns and 0 <= row < rows and area[row * columns + column])
+
   find_cell(column, row) is some(cell) and area[cell]
 }
 
