@@ -7,6 +7,7 @@ It runs in the browser, with no server. It's written in Stet, whose pages are ex
     stet run --watch    # serves it at http://127.0.0.1:8080 (needs Node 22.15 or later)
     stet prove          # proves the claims
     stet test           # runs the tests, some of them in Chromium
+    stet test --scripts # also checks the built page's pixels (needs Python 3.10 or later)
     stet release        # writes the site to site/dist
 
 ## Using it
@@ -28,16 +29,30 @@ These are proved for every design, distance and order, as claims of `separate` i
 3. Every guide is reversed from left to right, including its alignment marks.
 4. Each painted ink is on exactly one block, and an unused ink is on none.
 5. No grouping that keeps the distance uses fewer blocks, given that an ink isn't split between blocks.
+6. The blocks are in the order that was chosen, and all of a block's inks count toward its place.
 
-It's also proved that a coat of ink never lightens what's under it.
+These are proved too:
 
-These are only tested:
+- The distance in rules 1 and 5 is what a ruler finds on the board: the shortest line between two cells' 8 mm squares. There's as much room on the reversed block ([ruler.stet](site/src/ruler.stet)).
+- The L meets the sheet's two edges at their corner, and the stop meets the far half of its long edge. Reversed or not, each mark is on the wood, outside the sheet, and at least 16 mm from every cell ([board.stet](site/src/board.stet)).
+- Each cell of a picture is the paper under one coat of each of its inks, and is no lighter than any of them alone ([design.stet](site/src/design.stet)). A coat never lightens what's under it.
+- A face's rectangles fill just its cells, and its outline has every edge of them that borders bare wood, and no other. A picture's rectangles put each color on just its cells ([shapes.stet](site/src/shapes.stet)).
 
-- The formula for the gap between two cells, by which rules 1 and 5 are stated. What's proved of it is that cells that pass are also far enough apart between their centers.
-- Turning guides and pictures into what's drawn and downloaded, and every figure on the page.
-- The order of the blocks, and the colors that inks mix to.
-- The slip preview, whose areas are compared with a count of every square millimeter.
-- The shapes that the tools paint, Undo, saving and opening files.
+### Where the proofs stop
+
+They end at lists of rectangles, cuts and colors, and say nothing of a call that panics. The rest is only tested.
+
+| What | How it's tested |
+|-|-|
+| Writing those lists as SVG, at full size | Files for generated designs are read back, cell by cell, by a reader that shares no code with the page. |
+| That each screen and download has the right guide or picture | [workshop.tests](site/src/workshop.tests) carves three studies from their downloads, and checks rules 1 to 4 on those blocks. It compares them with each guide and impression on the screen and in the schedule. |
+| That no style turns or hides a drawing, and that the files open | [test/pixels.py](test/pixels.py) looks at one study's pixels in Chromium: on a dark phone, on a light desktop, and in the downloaded guide, picture and schedule. It leaves out the slip preview. |
+| The color that one coat makes, and how dark an ink looks, which rule 6 goes by | Examples, and a comparison with exact filters for up to 12 coats. |
+| The slip preview | A count of every square millimeter, and where each ink lands in generated designs. |
+| Saving and opening files | Generated studies are read back, and damaged ones are refused. |
+| The figures on the page, the shapes that the tools paint, and Undo | Examples. |
+
+A study from a file or from the browser's storage is checked as it's read, and refused whole if any part is wrong. Nothing can check the printer, so print a guide at 100%.
 
 ## Where the spec was silent
 
@@ -46,15 +61,15 @@ These are only tested:
 - **The order** is lightest first, darkest first or smallest area first. A block is as dark as its darkest ink. Blocks are numbered in printing order, so a change of order or color can renumber them.
 - **Inks mix** as colored filters do, so every order ends in the same picture. Real pigments will differ somewhat.
 - **A slip** is given as where the impression lands on the finished print.
-- **A downloaded guide** has a caption in its margin that isn't reversed or carved. It shows which side is up.
+- **A downloaded guide** has a caption in its margin that isn't reversed or carved. It shows which side is up. A character that SVG forbids in an ink's name is shown there as �.
 
 ## The code
 
-All of it is in site/src, with each file's tests beside it.
+All of it is in site/src, with each file's tests beside it. The tests share sketches (designs), bench (the page) and tracing (reading a drawing back).
 
 | | Files |
 |-|-|
-| The rules | grid, color, design, spacing, survey, grouping, board, guide, separation, slip, stroke |
+| The rules | grid, color, design, spacing, ruler, survey, grouping, board, guide, separation, slip, stroke |
 | Drawings, files and data | shapes, svg_files, schedule, study_file, downloads, samples, pigments |
 | The state | studio, painter, stages, keys |
 | The views | app, the four `_stage` files, the two `_panel` files, easel, neighbors, sheet, block, slip_table, studies |
