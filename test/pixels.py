@@ -4,24 +4,14 @@
 The page tests read paths, and so miss a style that hides, recolors or turns one, or a file that a
 browser won't open. Positions here are in millimeters from the board's top left corner.
 """
-import base64
 import contextlib
-import functools
-import http.server
 import json
 import math
-import os
-import pathlib
-import shutil
-import signal
-import subprocess
-import sys
 import tempfile
-import threading
-import time
+
+from chromium import Browser, serve_site
 
 BOARD, SHEET = (0, 0, 448, 320), (16, 16, 416, 288)
-PIXELS_PER_MM = 4
 CELLS = [(column, row) for row in range(32) for column in range(48)]
 PAPER, WOOD, WHITE = (250, 244, 228), (226, 196, 157), (255, 255, 255)
 
@@ -49,127 +39,6 @@ def study():
     ]
     inks[-1]["name"] = "<b>Soot &\vglue"
     return json.dumps({"title": "Trial", "distance": 3, "order": "lightest_first", "inks": inks})
-
-
-class Browser:
-    """One tab of Chromium, driven through the DevTools protocol."""
-
-    def __init__(self, folder):
-        names = [os.environ.get("CHROME"), os.environ.get("CHROME_PATH"), "chromium"]
-        names += ["chromium-browser", "google-chrome", "chrome-headless-shell"]
-        program = next((name for name in names if name and shutil.which(name)), None)
-        assert program, "Chromium wasn't found. Put it on PATH, or set CHROME_PATH."
-        flags = ["--headless", "--remote-debugging-pipe", f"--user-data-dir={folder}/profile"]
-        flags += ["--hide-scrollbars", "--disable-background-networking"]
-        if os.environ.get("STET_NO_BROWSER_SANDBOX") == "1":  # As for the page tests.
-            flags.append("--no-sandbox")
-
-        # Chromium listens on descriptor 3, and answers on 4.
-        self.process = subprocess.Popen(
-            ["sh", "-c", 'exec "$@" 3<&0 4>&1 >/dev/null 2>&1', "sh", program, *flags],
-            stdin=subprocess.PIPE,
-            stdout=subprocess.PIPE,
-        )
-        self.folder, self.session, self.last_id, self.unread = pathlib.Path(folder), {}, 0, b""
-
-    def open_tab(self):
-        self.call("Browser.setDownloadBehavior", behavior="allow", downloadPath=str(self.folder))
-        tab = self.call("Target.createTarget", url="about:blank")
-        self.session = self.call("Target.attachToTarget", flatten=True, **tab)
-
-    def close(self):
-        self.process.stdin.close()
-        try:
-            self.process.wait(10)
-        except subprocess.TimeoutExpired:
-            self.process.kill()
-
-    def call(self, method, **params):
-        self.last_id += 1
-        request = {"id": self.last_id, "method": method, "params": params, **self.session}
-        self.process.stdin.write(json.dumps(request).encode() + b"\0")
-        self.process.stdin.flush()
-        while True:
-            while b"\0" not in self.unread:
-                more = self.process.stdout.read1()
-                assert more, "Chromium has stopped."
-                self.unread += more
-            message, self.unread = self.unread.split(b"\0", 1)
-            reply = json.loads(message)
-            if reply.get("id") == self.last_id:
-                assert "result" in reply, reply
-                return reply["result"]
-
-    def run(self, script):
-        reply = self.call(
-            "Runtime.evaluate", expression=script, awaitPromise=True, returnByValue=True
-        )
-        assert "exceptionDetails" not in reply, reply
-        return reply["result"].get("value")
-
-    def visit(self, address):
-        self.call("Page.navigate", url=address)
-        is_loaded = f"location.href == {address!r} && document.readyState == 'complete'"
-        wait_until(lambda: self.run(is_loaded), address)
-
-    def find(self, element):
-        wait_until(lambda: self.run(f"!!{element}"), element)
-        return element
-
-    def click(self, label):
-        is_named = f"button => (button.ariaLabel ?? button.textContent) == {label!r}"
-        button = self.find(f"[...document.querySelectorAll('button')].find({is_named})")
-        self.run(f"{button}.click()")
-
-    def download(self, button, name):
-        self.click(button)
-        file = self.folder / f"Trial - {name}"
-        wait_until(lambda: file.exists() and file.stat().st_size > 0, name)
-        return file.as_uri()
-
-    def box(self, selector):
-        element = self.find(f"document.querySelector({selector!r})")
-        return self.run(f"""(async () => {{
-            await new Promise(requestAnimationFrame);
-            await Promise.allSettled(document.getAnimations().map(playing => playing.finished));
-            const {{x, y, width, height}} = {element}.getBoundingClientRect();
-            return {{x: x + scrollX, y: y + scrollY, width, height}};
-        }})()""")
-
-    def colors(self, selector, frame, points):
-        """The color at each point of a drawing, which shows the part of the board in `frame`."""
-        left, top, width, height = frame
-        box = self.box(selector)
-        assert math.isclose(box["width"] / box["height"], width / height, rel_tol=0.01), box
-
-        # A screenshot is cut at whole pixels, so take a little more than the drawing.
-        scale = math.ceil(width * PIXELS_PER_MM / box["width"])
-        clip = {side: int(box[side]) for side in ["x", "y"]}
-        clip |= {side: int(box[side]) + 2 for side in ["width", "height"]}
-        shot = self.call("Page.captureScreenshot", clip=clip | {"scale": scale})["data"]
-        pixels = [
-            [
-                int((box["x"] % 1 + (x - left) / width * box["width"]) * scale),
-                int((box["y"] % 1 + (y - top) / height * box["height"]) * scale),
-            ]
-            for x, y in points
-        ]
-        found = self.run(f"""(async () => {{
-            const bytes = Uint8Array.from(atob({shot!r}), letter => letter.charCodeAt(0));
-            const image = await createImageBitmap(new Blob([bytes]));
-            const canvas = new OffscreenCanvas(image.width, image.height)
-                .getContext("2d", {{willReadFrequently: true}});
-            canvas.drawImage(image, 0, 0);
-            return {pixels}.map(([x, y]) => [...canvas.getImageData(x, y, 1, 1).data].slice(0, 3));
-        }})()""")
-        return dict(zip(points, found))
-
-
-def wait_until(is_ready, what):
-    deadline = time.monotonic() + 30
-    while not is_ready():
-        assert time.monotonic() < deadline, f"gave up waiting for {what}"
-        time.sleep(0.05)
 
 
 def color_of(inks, column, row, bare):
@@ -253,19 +122,8 @@ def open_at_full_size(browser, file):
     assert mm == [448, 320], f"{file} measures {mm} mm"
 
 
-class QuietFiles(http.server.SimpleHTTPRequestHandler):
-    def log_message(self, *_):
-        pass
-
-
 def main():
-    signal.signal(signal.SIGALRM, lambda *_: sys.exit("gave up after five minutes"))
-    signal.alarm(300)
-    files = functools.partial(QuietFiles, directory=os.environ["SITE"])
-    server = http.server.ThreadingHTTPServer(("127.0.0.1", 0), files)
-    threading.Thread(target=server.serve_forever, daemon=True).start()
-    address = f"http://127.0.0.1:{server.server_port}/"
-
+    address = serve_site()
     with tempfile.TemporaryDirectory(ignore_cleanup_errors=True) as folder:
         with contextlib.closing(Browser(folder)) as browser:
             browser.open_tab()
