@@ -34,6 +34,7 @@ class Browser:
             ["sh", "-c", 'exec "$@" 3<&0 4>&1 >/dev/null 2>&1', "sh", program, *flags],
             stdin=subprocess.PIPE,
             stdout=subprocess.PIPE,
+            start_new_session=True,
         )
         self.folder, self.session, self.last_id, self.unread = pathlib.Path(folder), {}, 0, b""
 
@@ -48,6 +49,11 @@ class Browser:
             self.process.wait(10)
         except subprocess.TimeoutExpired:
             self.process.kill()
+
+    def kill(self):
+        """Stops all of this browser's processes at once, with no chance to save anything."""
+        os.killpg(self.process.pid, signal.SIGKILL)
+        self.process.wait()
 
     def call(self, method, **params):
         self.last_id += 1
