@@ -43,7 +43,7 @@ view Page() {
     <main>
       if studio.is_unreadable {
         <p class="alert warning" role="alert">
-          "The study saved in this browser couldn't be read, so this is a sample."
+          "The study saved in this browser couldn't be read, so this is an earlier one or a sample."
         </p>
       }
       <tabs.Panel id="stages"><CurrentStage/></tabs.Panel>

@@ -1,6 +1,8 @@
 import test_tabs { css, open_blank_tab, open_tab }
 import ./bench { drawn, four_inks, open_with, paint }
+import ./design { Design }
 import ./sketches { box, ink }
+import ./study_file { Study }
 
 with test_tabs
 
@@ -17,13 +19,33 @@ test "the sheet shows green where yellow and cyan overlap" {
 }
 
 test "a saved study that can't be read is set aside, and not overwritten" {
+  tab = open_tab("/")
+  tab.store(:unsent, "woodblock-study", "smudged")
+  tab.reload()
+  expect tab.has_text(css(".alert"), "couldn't be read")
+  tab.type("Distance", "1")
+  expect tab.is_visible("10 inks on 4 blocks")
+  expect tab.stored(:unsent, "woodblock-study.unread") == "smudged"
+}
+
+test "a study that an earlier version saved is opened, and doesn't undo later work" {
+  tab = open_blank_tab()
+  saved = study_file.write(Study { design: Design { title: "Trial", inks: four_inks() } })
+  tab.store(:local, "woodblock-study", saved)
+  tab.visit("/")
+  expect tab.is_visible("4 inks on 3 blocks")
+  tab.type("Distance", "2")
+  tab.reload()
+  expect tab.is_visible("4 inks on 2 blocks")
+}
+
+test "if that one can't be read, the page says so, and leaves it where it is" {
   tab = open_blank_tab()
   tab.store(:local, "woodblock-study", "smudged")
   tab.visit("/")
   expect tab.has_text(css(".alert"), "couldn't be read")
   tab.type("Distance", "1")
-  expect tab.is_visible("10 inks on 4 blocks")
-  expect tab.stored(:local, "woodblock-study.unread") == "smudged"
+  expect tab.count(css(".alert")) == 0 and tab.stored(:local, "woodblock-study") == "smudged"
 }
 
 test "every stage fits a phone and a tablet" {

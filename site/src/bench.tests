@@ -29,6 +29,7 @@ pub fn stacked_inks() -> Inks {
   ]
 }
 
+// The study goes where earlier versions kept it, since only an open page can reach `:unsent`.
 pub fn open_with(inks: Inks) -> BrowserTab {
   tab = open_blank_tab()
   tab.store(:local, "woodblock-study", study_file.write(Study {

@@ -14,10 +14,16 @@ import ./survey { Survey }
 // A control that makes many small changes in a row, which Undo takes back together.
 pub type Control = title | distance | name(ink: Size) | pigment(ink: Size) | strength(ink: Size)
 
+// Earlier versions of the page kept the study here. It's shown until the first change is saved.
+live former_slot =
+  storage.slot("woodblock-study", Study { design: samples.fuji() }.saved(), from_text: read_saved)
+
+// `:unsent` is the area that outlasts a browser that's killed.
 live slot = storage.slot(
   "woodblock-study",
-  Study { design: samples.fuji() }.saved(),
+  @former_slot.value,
   from_text: read_saved,
+  area: :unsent,
   on.outside_change: adopt_outside_change(),
 )
 
@@ -29,7 +35,7 @@ var chosen_ink: Size = 0
 pub var revision = 0
 
 pub live study = @slot.value.study() else panic("only a readable study gets into the slot")
-pub live is_unreadable = @slot.is_unreadable
+pub live is_unreadable = @slot.is_unreadable or (@slot.found is none and @former_slot.is_unreadable)
 pub live inks = @study.design.inks
 pub live gaps = Survey(@inks)
 pub live guides = separate(@gaps, @study.distance, @study.order)
