@@ -1,4 +1,4 @@
-import test_tabs { css, role }
+import test_tabs { css, open_tab, role }
 import ./bench { blocks, four_inks, open_with }
 
 with test_tabs
@@ -49,4 +49,17 @@ test "a file that isn't a study changes nothing" {
   expect tab.has_text(role(:alert), "menu.json isn't a study")
   tab.click("Close")
   expect tab.is_visible("4 inks on 3 blocks") and tab.is_disabled("Undo")
+}
+
+test "looking at a sample in a second tab doesn't lose the first tab's study" {
+  tab = open_with(four_inks())
+  other = open_tab("/")
+  other.click("Studies")
+  other.click("Carp and lotus")
+  other.close()
+  expect tab.is_visible("11 inks on 6 blocks") and tab.is_disabled("Undo")
+
+  tab.click("Studies")
+  tab.click("Trial")
+  expect tab.is_visible("4 inks on 3 blocks")
 }
