@@ -1,5 +1,6 @@
-import test_tabs { css, open_tab, role }
-import ./bench { blocks, four_inks, open_with }
+import test_tabs { BrowserTab, css, open_tab, role }
+import ./bench { blocks, four_inks, open_with, stacked_inks }
+import ./design { Design }
 
 with test_tabs
 
@@ -62,4 +63,44 @@ test "looking at a sample in a second tab doesn't lose the first tab's study" {
   tab.click("Studies")
   tab.click("Trial")
   expect tab.is_visible("4 inks on 3 blocks")
+}
+
+fn choose(tab: BrowserTab, label: Str) {
+  tab.click("Studies")
+  tab.click(label)
+}
+
+fn open_from_file(tab: BrowserTab, title: Str) {
+  file = study_file.write(Study { design: Design { title, inks: stacked_inks() } })
+  tab.click("Studies")
+  tab.add_file("{title}.json", "application/json", file.bytes)
+  tab.type(css("input[type=file]"), "{title}.json")
+}
+
+// All that there is to the open study.
+fn as_file(tab: BrowserTab) -> Text {
+  choose(tab, "Save as a file")
+  tab.click("Close")
+  (tab.downloads().last() else panic("nothing was downloaded")).text()
+}
+
+test "a replaced study can be had back whole without Undo, whatever replaced it, and wherever" {
+  set_time_limit(120s)
+  tab = open_with(four_inks())
+  open_from_file(tab, "Mine")
+  tab.type("Distance", "7")
+  mine = as_file(tab)
+
+  replacer = if each(false, true) { open_tab("/") } else { tab }
+  match each(0..4) {
+    0 => choose(replacer, "Blank sheet")
+    1 => choose(replacer, "Trial")
+    2 => open_from_file(replacer, "Theirs")
+    else => for sample in samples.all() { choose(replacer, sample.title) }
+  }
+
+  tab.reload()
+  expect as_file(tab) != mine
+  choose(tab, "Mine")
+  expect as_file(tab) == mine
 }
