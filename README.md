@@ -18,7 +18,7 @@ Set the **distance** in the panel of blocks. Its bars show how many blocks each 
 - **Carve** shows each block's reversed guide, and downloads it as a full-size SVG.
 - **Print** shows the printing order and the picture after each impression, and downloads them as a schedule for the workshop.
 - **Slip** moves one impression by up to 6 mm each way, and measures the bare paper, wrong color and stray ink.
-- **Studies** has a blank sheet and three samples, and saves and opens files. The browser keeps the one study that's open. Undo goes back 200 steps, and is cleared by a reload or by a change in another tab.
+- **Studies** has a blank sheet and three samples, and saves and opens files. The browser keeps the study that's open, and the last 12 that others were opened over, even if it crashes. Undo goes back 200 steps, and is cleared by a reload or by a change in another tab.
 
 ## The rules that it keeps
 
@@ -71,7 +71,7 @@ All of it is in site/src, with each file's tests beside it. The tests share sket
 |-|-|
 | The rules | grid, color, design, spacing, ruler, survey, grouping, board, guide, separation, slip, stroke |
 | Drawings, files and data | shapes, svg_files, schedule, study_file, downloads, samples, pigments |
-| The state | studio, painter, stages, keys |
+| The state | studio, drawer, painter, stages, keys |
 | The views | app, the four `_stage` files, the two `_panel` files, easel, neighbors, sheet, block, slip_table, studies |
 
 Of Stet's parts, it uses the look, icons, tabs, menus, dialog, toasts, tooltips, shortcuts, uploads, extra/data_table and extra/undo. It leaves these:

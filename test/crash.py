@@ -26,6 +26,7 @@ def main():
     address = serve_site()
     with tempfile.TemporaryDirectory(ignore_cleanup_errors=True) as folder:
         with open_page(folder, address) as browser:
+            browser.click("Remove this ink")
             browser.click("Studies")
             browser.click("Carp and lotus")
             browser.click("Remove this ink")
@@ -37,6 +38,8 @@ def main():
 
         with open_page(folder, address) as browser:
             expect_text(browser, "What Shadow indigo can share")
+            browser.click("Studies")
+            expect_text(browser, "Replaced earlier")
 
 
 main()

@@ -5,6 +5,7 @@ import widgets/dialog
 import widgets/toasts
 import ./design { Design }
 import ./downloads
+import ./drawer
 import ./samples
 import ./shapes
 import ./sheet { Sheet }
@@ -53,7 +54,7 @@ pub view StudiesDialog(on.close) {
       </button>
     </div>
     <small>
-      "This browser keeps one study. To keep this one as well as another, save it as a file first."
+      "This browser keeps this study, and the last {drawer.capacity} that you replaced. To keep one for good, save it as a file."
     </small>
     <div class="spread">
       <h2>"Open another"</h2>
@@ -67,6 +68,7 @@ pub view StudiesDialog(on.close) {
     </div>
     if @problem is some(problem) { <p class="alert danger" role="alert">{problem}</p> }
     <Gallery on.choose={open(Study { design: value })}/>
+    <Replaced on.choose={open(value)}/>
   </dialog.Dialog>
 }
 
@@ -80,9 +82,29 @@ view Gallery(on.choose: Design) {
   <div class="gallery">
     for sample in [samples.blank()] + samples.all() key sample.title {
       <button class="plain" on.click={on.choose(sample)}>
-        <Sheet patches={shapes.picture_patches(design.picture_of(sample.inks))} aria-hidden="true"/>
+        <Thumbnail shown={sample}/>
         if sample == samples.blank() { "Blank sheet" } else { {sample.title} }
       </button>
     }
   </div>
+}
+
+view Replaced(on.choose: Study) {
+  live others = drawer.studies.filter(study => study != studio.study)
+
+  if not @others.is_empty() {
+    <h2>"Replaced earlier"</h2>
+    <div class="gallery replaced">
+      for i, study in @others key i {
+        <button class="plain" on.click={on.choose(study)}>
+          <Thumbnail shown={study.design}/>
+          {study.design.label()}
+        </button>
+      }
+    </div>
+  }
+}
+
+view Thumbnail(shown: Design) {
+  <Sheet patches={shapes.picture_patches(design.picture_of(shown.inks))} aria-hidden="true"/>
 }

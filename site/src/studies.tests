@@ -104,3 +104,13 @@ test "a replaced study can be had back whole without Undo, whatever replaced it,
   choose(tab, "Mine")
   expect as_file(tab) == mine
 }
+
+test "untouched samples aren't kept, and the open study isn't offered" {
+  tab = open_with(four_inks())
+  for label in ["Blank sheet", "Carp and lotus", "Fuji at dawn"] { choose(tab, label) }
+  tab.click("Studies")
+  expect tab.texts(css(".replaced button")) == ["Trial"]
+  tab.click("Trial")
+  tab.click("Studies")
+  expect tab.count(css(".replaced button")) == 0
+}

@@ -4,6 +4,7 @@ import json
 import storage
 import extra/undo
 import ./design { Ink, Inks }
+import ./drawer
 import ./guide { print }
 import ./samples
 import ./separation { Order, separate }
@@ -124,6 +125,7 @@ pub fn set_title(title: Str) {
 }
 
 pub fn open(other: Study) {
+  if other != @study { drawer.put_away(@study) }
   change(other)
   select(0)
 }
