@@ -107,11 +107,11 @@ def check_downloads(browser):
 
     open_at_full_size(browser, guide)
     expect_guide(browser, "svg", BLOCKS[1], WHITE)
-    expect_full_size_pdf(browser)
     open_at_full_size(browser, picture)
     expect_picture(browser, "svg", BOARD, INKS)
 
     browser.visit(schedule)
+    assert set(page_sizes(save_as_pdf(browser))) == {(420, 297)}, "the schedule fits any paper"
     for count, block in enumerate(BLOCKS, 1):
         step = f"section:nth-of-type({count})"
         expect_guide(browser, f"{step} figure:first-of-type svg", block, WHITE)
@@ -124,22 +124,29 @@ def open_at_full_size(browser, file):
     box = browser.box("svg")
     mm = [round(box[side] * 25.4 / 96, 1) for side in ["width", "height"]]
     assert mm == [448, 320], f"{file} measures {mm} mm"
+    expect_full_size_pdf(browser)
+
+
+def save_as_pdf(browser):
+    """Does what "Save as PDF" does at 100%, when A3 is the paper that was last chosen."""
+    settings = {"scale": 1, "paperWidth": 16.54, "paperHeight": 11.69, "preferCSSPageSize": True}
+    return base64.b64decode(browser.call("Page.printToPDF", **settings)["data"])
+
+
+def page_sizes(pdf):
+    pages = re.findall(rb"/MediaBox \[0 0 (\S+) (\S+)\]", pdf)
+    return [tuple(round(float(side) * 25.4 / 72) for side in page) for page in pages]
 
 
 def expect_full_size_pdf(browser):
-    """Does what "Save as PDF" does at 100%, when A3 is the paper that was last chosen."""
-    settings = {"scale": 1, "paperWidth": 16.54, "paperHeight": 11.69, "preferCSSPageSize": True}
-    pdf = base64.b64decode(browser.call("Page.printToPDF", **settings)["data"])
+    pdf = save_as_pdf(browser)
 
     # A page's first two transforms take the drawing's units to points.
     drawing = zlib.decompress(re.search(rb"stream\n(.*?)\nendstream", pdf, re.S)[1])
     points = math.prod(map(float, re.findall(rb"^(\S+) 0 0 .* cm$", drawing, re.M)[:2]))
     scale = points * 25.4 / 72
     assert math.isclose(scale, 1, rel_tol=0.001), f"it prints at {scale:.0%} of full size"
-
-    pages = re.findall(rb"/MediaBox \[0 0 (\S+) (\S+)\]", pdf)
-    mm = [[round(float(side) * 25.4 / 72) for side in page] for page in pages]
-    assert mm == [[448, 320]], f"its pages measure {mm} mm"
+    assert page_sizes(pdf) == [(448, 320)], f"its pages measure {page_sizes(pdf)} mm"
 
 
 def main():
