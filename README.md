@@ -46,13 +46,15 @@ They end at lists of rectangles, cuts and colors, and say nothing of a call that
 |-|-|
 | Writing those lists as SVG, at full size | Files for generated designs are read back, cell by cell, by a reader that shares no code with the page. |
 | That each screen and download has the right guide or picture | [workshop.tests](site/src/workshop.tests) carves three studies from their downloads, and checks rules 1 to 4 on those blocks. It compares them with each guide and impression on the screen and in the schedule. |
-| That no style turns or hides a drawing, and that the files open | [test/pixels.py](test/pixels.py) looks at one study's pixels in Chromium: on a dark phone, on a light desktop, and in the downloaded guide, picture and schedule. It leaves out the slip preview. |
+| That no style turns or hides a drawing, and that the files open and print at full size | [test/pixels.py](test/pixels.py) looks at one study's pixels in Chromium: on a dark phone, on a light desktop, and in the downloaded guide, picture and schedule. It leaves out the slip preview. |
 | The color that one coat makes, and how dark an ink looks, which rule 6 goes by | Examples, and a comparison with exact filters for up to 12 coats. |
 | The slip preview | A count of every square millimeter, and where each ink lands in generated designs. |
 | Saving and opening files | Generated studies are read back, and damaged ones are refused. |
 | The figures on the page, the shapes that the tools paint, and Undo | Examples. |
 
-A study from a file or from the browser's storage is checked as it's read, and refused whole if any part is wrong. Nothing can check the printer, so print a guide at 100%.
+A study from a file or from the browser's storage is checked as it's read, and refused whole if any part is wrong.
+
+A guide is 448 × 320 mm, which is larger than A3. Saved as a PDF, it has a page of that size. A printer with smaller paper may shrink it even at 100%, so measure the marks as its margin says.
 
 ## Where the spec was silent
 
@@ -61,7 +63,7 @@ A study from a file or from the browser's storage is checked as it's read, and r
 - **The order** is lightest first, darkest first or smallest area first. A block is as dark as its darkest ink. Blocks are numbered in printing order, so a change of order or color can renumber them.
 - **Inks mix** as colored filters do, so every order ends in the same picture. Real pigments will differ somewhat.
 - **A slip** is given as where the impression lands on the finished print.
-- **A downloaded guide** has a caption in its margin that isn't reversed or carved. It shows which side is up. A character that SVG forbids in an ink's name is shown there as �.
+- **A downloaded guide** has a caption in its margin that isn't reversed or carved. It shows which side is up, names the inks, and says how to check the size. A character that SVG forbids in an ink's name is shown there as �.
 
 ## The code
 

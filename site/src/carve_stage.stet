@@ -63,7 +63,7 @@ pub view CarveStage() {
     </Block>
     <p class="caption">
       "Leave {@guide.raised_cells().with_commas()} of {cell_count.with_commas()} cells standing. "
-      "The download is full size, at {board.width} × {board.height} mm."
+      "The download is full size, at {board.width} × {board.height} mm, which is larger than A3."
     </p>
   </div>
 }

@@ -1,10 +1,14 @@
 // The drawings that can be downloaded. They're sized in millimeters, so they print at full size.
 import markup
-import ./board
+import ./board { Rect }
 import ./color { paper }
 import ./design { Ink, Picture }
 import ./guide { Guide }
 import ./shapes
+
+// A browser shrinks a drawing to fit its page, even at 100%, so a file asks for a page of its own
+// size. That doesn't apply to a drawing inside the schedule.
+const full_size_style: Html = embed "full_size_style.html"
 
 // It has no wood behind it, since it's to be traced onto the block.
 pub fn guide_svg(guide: Guide, inks: [Ink]) -> Html {
@@ -20,7 +24,15 @@ pub fn guide_svg(guide: Guide, inks: [Ink]) -> Html {
   parts.push("<path d='{shapes.path(guide.marks)}' fill='black'/>")
   names = guide.ink_names(inks)
   parts.push("<text x='{board.margin}' y='12' font-size='4'>Already reversed. {names}</text>")
+  parts.push("<text x='{board.margin}' y='298' font-size='4'>{size_check(guide.marks)}</text>")
   document(parts)
+}
+
+// A printer with smaller paper may still shrink a guide, and only a ruler can tell.
+fn size_check(marks: [Rect]) -> Text {
+  (side, stop) = (marks[0], marks[2])
+  span = side.left + side.width - stop.left
+  "Measure before carving: at full size, the stop below is {stop.width} mm long, and the marks span {span} mm."
 }
 
 pub fn picture_svg(picture: Picture) -> Html {
@@ -38,6 +50,6 @@ fn document(parts: [Html]) -> Html {
   (width, height) = (board.width, board.height)
   """
     <svg xmlns="http://www.w3.org/2000/svg" viewBox="0 0 {width} {height}"
-      width="{width}mm" height="{height}mm">{parts}</svg>
+      width="{width}mm" height="{height}mm">{full_size_style}{parts}</svg>
     """
 }

@@ -11,7 +11,10 @@ test "a guide's file has every one of its inks, reversed and at full size" (dood
   painted = inks.filter(ink => ink.area.has(true))
   expect drawing.faces().map(face => face.printed())
     == painted.map(ink => Traced { fill: ink.tint().hex(), area: ink.area })
-  expect drawing.caption == "Already reversed. {painted.map(ink => ink.name).join(", ")}"
+  expect drawing.captions == [
+    "Already reversed. {painted.map(ink => ink.name).join(", ")}",
+    "Measure before carving: at full size, the stop below is 32 mm long, and the marks span 320 mm.",
+  ]
 }
 
 test "a picture's file has each cell in its color, at full size" (doodle: Doodle) {

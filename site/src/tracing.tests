@@ -7,22 +7,33 @@ import ./grid { Area }
 // One shape to leave standing, with the color that it's filled with.
 pub data Traced { fill: Text, area: Area }
 
-pub data Drawing { paths: List<Tag> = [], caption: Text = "" }
+pub data Drawing { paths: List<Tag> = [], captions: List<Text> = [] }
 
 // Each is a left, a top, a width and a height.
 const reversed_marks = [(432, 280, 8, 32), (408, 304, 24, 8), (120, 304, 32, 8)]
 const whole_sheet = [(16, 16, 416, 288)]
 
+const page_style = `@page board { size: 448mm 320mm; margin: 0; } svg:root { page: board; }`
+
 // Every SVG in a file. Each has to be full size, with one unit to the millimeter.
 pub fn drawings_in(source: Str) -> List<Drawing> {
   var finished = List<Drawing>()
   var open: Drawing? = none
+  var last_tag = ""
   for token in html.tokens(source) {
     if token == :end("svg") {
       finished.push(open.take() else panic("an svg ends twice"))
     } else if edit open is some(drawing) {
-      if token is :text(words) { drawing.caption.add(words) }
-      if token is :start(tag) and tag.name != "text" { drawing.paths.push(tag) }
+      if token is :start(tag) {
+        last_tag = tag.name
+        if tag.name != "text" and tag.name != "style" { drawing.paths.push(tag) }
+      } else if token is :text(words) and not words.is_blank() {
+        if last_tag == "style" {
+          expect words.words().list().join(" ") == page_style
+        } else {
+          drawing.captions.push(words)
+        }
+      }
     } else if token is :start(tag) and tag.name == "svg" {
       expect attributes(tag)
         == "svg xmlns=http://www.w3.org/2000/svg viewbox=0 0 448 320 width=448mm height=320mm"

@@ -1,0 +1,4 @@
+<style>
+  @page board { size: 448mm 320mm; margin: 0; }
+  svg:root { page: board; }
+</style>
