@@ -30,7 +30,7 @@ def is_painted(ink, column, row):
     return column in ink[1] and row in ink[2]
 
 
-def study():
+def saved_inks():
     inks = [
         {
             "name": "Ink",
@@ -41,7 +41,12 @@ def study():
         for ink in INKS
     ]
     inks[-1]["name"] = "<b>Soot &\vglue"
-    return json.dumps({"title": "Trial", "distance": 3, "order": "lightest_first", "inks": inks})
+    return inks
+
+
+def store(browser, inks):
+    study = json.dumps({"title": "Trial", "distance": 3, "order": "lightest_first", "inks": inks})
+    browser.run(f"localStorage.setItem('woodblock-study', {json.dumps(study)})")
 
 
 def color_of(inks, column, row, bare):
@@ -149,16 +154,41 @@ def expect_full_size_pdf(browser):
     assert page_sizes(pdf) == [(448, 320)], f"its pages measure {page_sizes(pdf)} mm"
 
 
+def check_caption(browser, address, names):
+    """Downloads the guide of a block that all these inks share, and looks for their names."""
+    rows = [["." * 4 * i + "#" + "." * (47 - 4 * i)] + ["." * 48] * 31 for i in range(len(names))]
+    inks = [
+        {"name": name, "pigment": "#808080", "strength": 100, "rows": cells}
+        for name, cells in zip(names, rows)
+    ]
+    browser.visit(address)
+    store(browser, inks)
+    browser.visit(address)
+    browser.click("Carve")
+    browser.visit(browser.download("Download this guide", "block 1.svg"))
+    (browser.folder / "Trial - block 1.svg").unlink()
+
+    lines = browser.run("""[...document.querySelectorAll("text")].map(line => {
+        const {x, y, width, height} = line.getBBox();
+        return [line.textContent, x, y, x + width, y + height];
+    })""")
+    for name in names:
+        assert any(name in line[0] for line in lines), f"{name} isn't named"
+    for text, left, top, right, bottom in lines:
+        assert 0 <= left and right <= 448, f"{text!r} is cut off, at {right:.0f} mm"
+
+
 def main():
     address = serve_site()
     with tempfile.TemporaryDirectory(ignore_cleanup_errors=True) as folder:
         with contextlib.closing(Browser(folder)) as browser:
             browser.open_tab()
             browser.visit(address)
-            browser.run(f"localStorage.setItem('woodblock-study', {json.dumps(study())})")
+            store(browser, saved_inks())
             check_screen(browser, address, 390, "dark")
             check_screen(browser, address, 1800, "light")
             check_downloads(browser)
+            check_caption(browser, address, [f"Dayflower blue, wash {i}" for i in range(10, 22)])
 
 
 main()
