@@ -176,6 +176,10 @@ def check_caption(browser, address, names):
         assert any(name in line[0] for line in lines), f"{name} isn't named"
     for text, left, top, right, bottom in lines:
         assert 0 <= left and right <= 448, f"{text!r} is cut off, at {right:.0f} mm"
+        is_in_margin = 0 <= top and bottom <= 32 or 288 <= top and bottom <= 304 and right <= 432
+        assert is_in_margin, f"{text!r} lies on the picture or the marks"
+    for above, below in zip(lines, lines[1:]):
+        assert above[4] <= below[2], f"{above[0]!r} overlaps the next line"
 
 
 def main():
@@ -188,7 +192,9 @@ def main():
             check_screen(browser, address, 390, "dark")
             check_screen(browser, address, 1800, "light")
             check_downloads(browser)
-            check_caption(browser, address, [f"Dayflower blue, wash {i}" for i in range(10, 22)])
+            # The last is longer than its field allows, as a name in a file may be.
+            for name in ["W" * 22, "藍" * 22, "Dayflower blue, wash ", "Sumi", "M" * 80]:
+                check_caption(browser, address, [f"{name}{i}" for i in range(10, 22)])
 
 
 main()
