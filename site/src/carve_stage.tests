@@ -28,7 +28,8 @@ test "a guide is reversed, marks and all, on the screen and in its file" {
     "#7e7b73",
     reversed_marks,
     `width="448mm"`,
-    "reversed. Gray<",
+    ">Already reversed.<",
+    ">Gray<",
   ] {
     expect file.body.contains(part)
   }
@@ -74,7 +75,7 @@ test "nor can a control character that's pasted into the name" {
   tab.paste("Ink name", "Soot\u{b}glue")
   tab.click("Carve")
   tab.click("Download this guide")
-  expect tab.downloads()[0].text().contains("reversed. Soot\u{fffd}glue<")
+  expect tab.downloads()[0].text().contains(">Soot\u{fffd}glue<")
 }
 
 test "if the block on show is regrouped away, the last one is shown" {

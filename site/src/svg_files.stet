@@ -3,6 +3,7 @@ import markup
 import ./board { Rect }
 import ./color { paper }
 import ./design { Ink, Picture }
+import ./grid { cell_mm, columns }
 import ./guide { Guide }
 import ./shapes
 
@@ -22,10 +23,20 @@ pub fn guide_svg(guide: Guide, inks: [Ink]) -> Html {
   }
 
   parts.push("<path d='{shapes.path(guide.marks)}' fill='black'/>")
-  names = guide.ink_names(inks)
-  parts.push("<text x='{board.margin}' y='12' font-size='4'>Already reversed. {names}</text>")
-  parts.push("<text x='{board.margin}' y='298' font-size='4'>{size_check(guide.marks)}</text>")
+  parts.push(caption("Already reversed.", baseline: 7))
+  names = guide.faces.map(face => inks[face.ink].label())
+  for line, three in names.chunks(3) {
+    parts.push(caption(three.join(", "), baseline: 12 + 5 * line))
+  }
+
+  parts.push(caption(size_check(guide.marks), baseline: 298))
   document(parts)
+}
+
+// A letter is at most about as wide as its size, so this is no wider than the picture.
+fn caption(words: Str, baseline: Int) -> Html {
+  size = min(4.0, F64(columns * cell_mm) / F64(words.char_count()))
+  "<text x='{board.margin}' y='{baseline}' font-size='{size.to_fixed(2)}'>{words}</text>"
 }
 
 // A printer with smaller paper may still shrink a guide, and only a ruler can tell.

@@ -11,10 +11,12 @@ test "a guide's file has every one of its inks, reversed and at full size" (dood
   painted = inks.filter(ink => ink.area.has(true))
   expect drawing.faces().map(face => face.printed())
     == painted.map(ink => Traced { fill: ink.tint().hex(), area: ink.area })
-  expect drawing.captions == [
-    "Already reversed. {painted.map(ink => ink.name).join(", ")}",
-    "Measure before carving: at full size, the stop below is 32 mm long, and the marks span 320 mm.",
-  ]
+
+  last = drawing.captions.size - 1
+  expect drawing.captions[0] == "Already reversed."
+  expect drawing.captions[1..last].join(", ") == painted.map(ink => ink.name).join(", ")
+  expect drawing.captions[last]
+    == "Measure before carving: at full size, the stop below is 32 mm long, and the marks span 320 mm."
 }
 
 test "a picture's file has each cell in its color, at full size" (doodle: Doodle) {
