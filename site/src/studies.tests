@@ -114,3 +114,12 @@ test "untouched samples aren't kept, and the open study isn't offered" {
   tab.click("Studies")
   expect tab.count(css(".replaced button")) == 0
 }
+
+test "a double click on the blank sheet doesn't paint on it" {
+  tab = open_with(four_inks())
+  tab.click("Studies")
+  tab.double_click("Blank sheet")
+  expect tab.is_visible("No blocks yet")
+  tab.click("Undo")
+  expect tab.is_visible("4 inks on 3 blocks")
+}
