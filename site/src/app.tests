@@ -1,6 +1,7 @@
-import test_tabs { css, open_blank_tab, open_tab }
+import test_tabs { css, open_blank_tab, open_tab, role }
 import ./bench { drawn, four_inks, open_with, paint }
 import ./design { Design }
+import ./samples
 import ./sketches { box, ink }
 import ./study_file { Study }
 
@@ -56,6 +57,27 @@ test "every stage fits a phone and a tablet" {
     tab.click(stage)
     expect not tab.overflows_horizontally(css("html"))
   }
+}
+
+test "a double click on a control that goes away does just what one click does" {
+  set_time_limit(120s)
+  width = each(390, 1280)
+  (inks, opener, control) = each(
+    (samples.blank().inks, "Carve", "Go and paint"),
+    (four_inks(), "Studies", "Close"),
+    (four_inks(), "Studies", "Blank sheet"),
+    (four_inks(), "Add ink", role(:menuitem, "Gamboge")),
+  )
+
+  outcomes = List.filled_by(2, i => {
+    tab = open_with(inks, browser: "browser {i}")
+    tab.resize(width, 800)
+    tab.click(opener)
+    if i == 0 { tab.click(control) } else { tab.double_click(control) }
+    (tab.value("Ink name"), tab.stored(:unsent, "woodblock-study"))
+  })
+
+  expect outcomes[1] == outcomes[0]
 }
 
 test "the page survives being used at random" {

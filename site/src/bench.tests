@@ -30,8 +30,8 @@ pub fn stacked_inks() -> Inks {
 }
 
 // The study goes where earlier versions kept it, since only an open page can reach `:unsent`.
-pub fn open_with(inks: Inks) -> BrowserTab {
-  tab = open_blank_tab()
+pub fn open_with(inks: Inks, browser: Str = "tab") -> BrowserTab {
+  tab = open_blank_tab(browser: browser)
   tab.store(:local, "woodblock-study", study_file.write(Study {
     design: Design { title: "Trial", inks },
   }))
