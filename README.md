@@ -74,7 +74,7 @@ All of it is in site/src, with each file's tests beside it. The tests share sket
 | The rules | grid, color, design, spacing, ruler, survey, grouping, board, guide, separation, slip, stroke |
 | Drawings, files and data | shapes, svg_files, schedule, study_file, downloads, samples, pigments |
 | The state | studio, drawer, painter, stages, keys |
-| The views | app, the four `_stage` files, the two `_panel` files, easel, neighbors, sheet, block, slip_table, studies |
+| The views | app, the four `_stage` files, the two `_panel` files, easel, neighbors, sheet, block, slip_table, studies, shield |
 
 Of Stet's parts, it uses the look, icons, tabs, menus, dialog, toasts, tooltips, shortcuts, uploads, extra/data_table and extra/undo. It leaves these:
 

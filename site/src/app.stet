@@ -9,6 +9,7 @@ import ./keys
 import ./paint_stage { PaintStage }
 import ./painter
 import ./print_stage { PrintStage }
+import ./shield { Shield }
 import ./slip_stage { SlipStage }
 import ./stages { Stage, go_to }
 import ./studies { StudiesDialog }
@@ -19,7 +20,12 @@ const config = site.Config { base: "./" }
 view Page() {
   var shows_studies = false
 
-  <div class="workshop" on.keydown={keys.press(event)}>
+  fn close_studies() {
+    @shows_studies = false
+    shield.raise()
+  }
+
+  <div class="workshop" on.keydown={keys.press(event)} on.pointerdown={shield.note(event)}>
     <header>
       <div class="masthead">
         <img src="./seal.svg" alt=""/>
@@ -49,7 +55,8 @@ view Page() {
       <tabs.Panel id="stages"><CurrentStage/></tabs.Panel>
     </main>
     <BlocksPanel/>
-    if @shows_studies { <StudiesDialog on.close={@shows_studies = false}/> }
+    if @shows_studies { <StudiesDialog on.close={close_studies()}/> }
+    <Shield/>
     <toasts.ToastList/>
     <tooltips.Tooltips/>
   </div>
@@ -60,7 +67,7 @@ view CurrentStage() {
     <div class="empty">
       <h2>"The sheet is still blank"</h2>
       <p>"There's nothing to carve or print until something has been painted."</p>
-      <button class="primary" on.click={go_to(:paint)}>"Go and paint"</button>
+      <button class="primary" on.click={go_and_paint()}>"Go and paint"</button>
     </div>
   } else {
     <div class="stage">
@@ -72,6 +79,11 @@ view CurrentStage() {
       }
     </div>
   }
+}
+
+fn go_and_paint() {
+  go_to(:paint)
+  shield.raise()
 }
 
 view UndoButtons() {

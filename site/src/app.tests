@@ -1,4 +1,4 @@
-import test_tabs { css, open_blank_tab, open_tab, role }
+import test_tabs { css, open_blank_tab, open_tab, role, wait }
 import ./bench { drawn, four_inks, open_with, paint }
 import ./design { Design }
 import ./samples
@@ -78,6 +78,16 @@ test "a double click on a control that goes away does just what one click does" 
   })
 
   expect outcomes[1] == outcomes[0]
+}
+
+test "half a second later, that spot can be painted on" {
+  tab = open_with(four_inks())
+  tab.click("Studies")
+  tab.click("Blank sheet")
+  wait(500ms)
+  tab.pointer_down()
+  tab.pointer_up()
+  expect tab.is_visible("1 ink on 1 block")
 }
 
 test "the page survives being used at random" {

@@ -5,6 +5,7 @@ import ./color { Color, Strength }
 import ./design { Ink, max_inks }
 import ./pigments { Pigment }
 import ./sheet { Swatch }
+import ./shield
 import ./studio
 
 pub view InksPanel() {
@@ -37,7 +38,7 @@ view AddInk() {
     <menus.Menu class="small">
       view label() { <Icon name={icons.plus}/>"Add ink" }
       for pigment in Pigment.all {
-        <menus.MenuItem on.click={studio.add_ink(pigment.ink(studio.inks))}>
+        <menus.MenuItem on.click={add(pigment)}>
           <Swatch color={pigment.color()}/>{pigment.label}
         </menus.MenuItem>
       }
@@ -78,6 +79,11 @@ view InkFields() {
       on.input={set_strength(value)}
     />
   </div>
+}
+
+fn add(pigment: Pigment) {
+  studio.add_ink(pigment.ink(studio.inks))
+  shield.raise()
 }
 
 // The second half of a double click would remove the next ink too.

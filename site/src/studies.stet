@@ -9,6 +9,7 @@ import ./drawer
 import ./samples
 import ./shapes
 import ./sheet { Sheet }
+import ./shield
 import ./studio
 import ./study_file { Study }
 
@@ -37,7 +38,12 @@ pub view StudiesDialog(on.close) {
     }
   }
 
-  <dialog.Dialog class="studies" aria-label="Studies" on.close={on.close()}>
+  <dialog.Dialog
+    class="studies"
+    aria-label="Studies"
+    on.close={on.close()}
+    on.pointerdown={shield.note(event)}
+  >
     <div class="spread">
       <h2>"This study"</h2>
       <button class="ghost icon" aria-label="Close" on.click={on.close()}>
