@@ -92,6 +92,18 @@ test "the keys paint while Space is held" {
   expect tab.is_visible("Column 26, row 17: bare paper")
 }
 
+test "nudging the mouse off the sheet doesn't send a stroke by the keys to the middle" {
+  tab = open_with(four_inks())
+  tab.type("Width", "1")
+  point_at_cell(tab, 2, 28)
+  tab.focus("Painting sheet")
+  tab.key_down("space")
+  tab.hover("Studies")
+  tab.press("right")
+  tab.key_up("space")
+  expect drawn(tab, black) == first_black + "M48 256h16v8h-16z"
+}
+
 test "a stroke by the keys is dropped when the focus leaves" {
   tab = open_with(four_inks())
   tab.focus("Painting sheet")
