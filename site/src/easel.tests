@@ -1,4 +1,4 @@
-import test_tabs { open_tab }
+import test_tabs { BrowserTab, open_tab }
 import ./bench { begin_stroke, blocks, drawn, four_inks, open_with, paint, point_at_cell }
 
 with test_tabs
@@ -102,6 +102,44 @@ test "nudging the mouse off the sheet doesn't send a stroke by the keys to the m
   tab.press("right")
   tab.key_up("space")
   expect drawn(tab, black) == first_black + "M48 256h16v8h-16z"
+}
+
+fn disturb(tab: BrowserTab, way: Int) {
+  match way {
+    0 => point_at_cell(tab, 40, 10)
+    1 => paint(tab, (40, 10), (42, 12))
+    2 => tab.hover("Studies")
+    else => tab.tap("Painting sheet")
+  }
+}
+
+test "a stroke follows the keys that began it, whatever a mouse or a finger does" {
+  set_time_limit(120s)
+  tab = open_with(four_inks())
+  tab.type("Width", "1")
+  tab.click(each("Brush", "Box"))
+  way = each(0..4)
+  point_at_cell(tab, 2, 28)
+  tab.focus("Painting sheet")
+  tab.key_down("space")
+  for _ in 0..2 {
+    disturb(tab, way)
+    tab.press("right")
+  }
+
+  expect tab.is_visible("Column 5, row 29: Black")
+  tab.key_up("space")
+  expect drawn(tab, black) == first_black + "M48 256h24v8h-24z"
+}
+
+test "and one follows the mouse that began it, whatever the keys do" {
+  tab = open_with(four_inks())
+  tab.type("Width", "1")
+  begin_stroke(tab, (2, 28), (3, 28))
+  for key in ["up", "space", "left"] { tab.press(key) }
+  point_at_cell(tab, 4, 28)
+  tab.pointer_up()
+  expect drawn(tab, black) == first_black + "M48 256h24v8h-24z"
 }
 
 test "a stroke by the keys is dropped when the focus leaves" {
