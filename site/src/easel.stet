@@ -11,8 +11,13 @@ pub view Easel(children: view()) {
   var cursor: Spot? = none
   live patches = shapes.picture_patches(design.picture_of(painter.preview))
 
+  // The keys go on from the cursor, so a pointer mustn't move it in the middle of their stroke.
+  fn point_at(spot: Spot?) {
+    if not painter.is_by_keys { @cursor = spot }
+  }
+
   fn follow(event: PointerEvent) {
-    @cursor = spot_under(event)
+    point_at(spot_under(event))
     painter.extend(:pointer(event.id), spot_under(event))
   }
 
@@ -38,7 +43,7 @@ pub view Easel(children: view()) {
     on.pointermove={follow(event)}
     on.pointerup={painter.finish(:pointer(event.id))}
     on.pointercancel={painter.lift(:pointer(event.id))}
-    on.pointerleave={@cursor = none}
+    on.pointerleave={point_at(none)}
     on.contextmenu={if painter.is_painting { event.prevent_default() }}
     on.keydown.left.prevent={painter.extend(:keyboard, step(-1, 0))}
     on.keydown.right.prevent={painter.extend(:keyboard, step(1, 0))}

@@ -15,6 +15,7 @@ var begun: Gesture? = none
 // A stroke is dropped if the study changes under it, since its ink may have moved or gone.
 live gesture = if @begun?.revision == studio.revision { @begun } else { none }
 pub live is_painting = @gesture is not none
+pub live is_by_keys = @gesture?.hand == Hand.keyboard
 
 // The inks as they'd be if the stroke ended now.
 pub live preview = with_stroke(studio.inks, @gesture)
