@@ -1,4 +1,4 @@
-import test_tabs { css, role }
+import test_tabs { css, role, wait }
 import ./bench { drawn, four_inks, open_with, paint }
 
 with test_tabs
@@ -40,6 +40,17 @@ test "a run of changes to one field is one step to undo" {
   tab.click("Undo")
   tab.click("Undo")
   expect tab.value("Ink name") == "Black" and tab.is_disabled("Undo")
+}
+
+test "Undo brings back a color that was chosen earlier" {
+  tab = open_with(four_inks())
+  tab.type("Pigment", "#aa3311")
+  tab.click("Print")
+  wait(10m)
+  tab.click("Paint")
+  tab.type("Pigment", "#0000ff")
+  tab.click("Undo")
+  expect tab.value("Pigment") == "#aa3311"
 }
 
 test "inks are removed one at a time, but never the last" {
