@@ -53,6 +53,32 @@ test "Undo brings back a color that was chosen earlier" {
   expect tab.value("Pigment") == "#aa3311"
 }
 
+test "in every field, a run of changes is one step, and a second's pause ends it" {
+  set_time_limit(120s)
+  (field, values) = each(
+    ("Pigment", ["#111111", "#222222", "#333333", "#444444"]),
+    ("Ink name", ["S", "Su", "Sum", "Sumi"]),
+    ("Strength", ["10", "20", "30", "40"]),
+    ("Distance", ["4", "5", "6", "7"]),
+    ("Title", ["F", "Fu", "Fuj", "Fuji"]),
+  )
+  tab = open_with(four_inks()[..1])
+  if field == "Title" { tab.click("Studies") }
+  for i, value in values {
+    wait(if i == 3 { 1s } else { 900ms })
+    tab.type(field, value)
+  }
+
+  if field == "Title" { tab.click("Close") }
+  tab.click("Undo")
+  if field == "Title" { tab.click("Studies") }
+  expect tab.value(field) == values[2]
+
+  if field == "Title" { tab.click("Close") }
+  tab.click("Undo")
+  expect tab.is_disabled("Undo")
+}
+
 test "inks are removed one at a time, but never the last" {
   tab = open_with(four_inks()[..3])
   tab.click("Paint with Yellow")
