@@ -18,7 +18,7 @@ Set the **distance** in the panel of blocks. Its bars show how many blocks each 
 - **Carve** shows each block's reversed guide, and downloads it as a full-size SVG.
 - **Print** shows the printing order and the picture after each impression, and downloads them as a schedule for the workshop.
 - **Slip** moves one impression by up to 6 mm each way, and measures the bare paper, wrong color and stray ink.
-- **Studies** has a blank sheet and three samples, and saves and opens files. The browser keeps the study that's open, and the last 12 that others were opened over, even if it crashes. Undo goes back 200 steps, and is cleared by a reload or by a change in another tab.
+- **Studies** has a blank sheet and three samples, and saves and opens files. The browser keeps the study that's open, and the last 12 that others were opened over, even if it crashes. Undo goes back 200 steps, and is cleared by a reload or by a change in another tab. Changes to one field are a single step until you pause for a second.
 
 ## The rules that it keeps
 

@@ -15,6 +15,9 @@ import ./survey { Survey }
 // A control that makes many small changes in a row, which Undo takes back together.
 pub type Control = title | distance | name(ink: Size) | pigment(ink: Size) | strength(ink: Size)
 
+// A value that's left this long was chosen, and not just passed through.
+const pause = 1s
+
 // Earlier versions of the page kept the study here. It's shown until the first change is saved.
 live former_slot =
   storage.slot("woodblock-study", Study { design: samples.fuji() }.saved(), from_text: read_saved)
@@ -30,6 +33,7 @@ live slot = storage.slot(
 
 pub var history = undo.History<Study>.new(max_steps: 200)
 var last_control: Control? = none
+var changed_at = Clock.monotonic()
 var chosen_ink: Size = 0
 
 // Counts the changes, so that a stroke can tell if the study has changed under it.
@@ -65,6 +69,7 @@ fn adopt_outside_change() {
 
 fn note_change(control: Control?) {
   @last_control = control
+  @changed_at = Clock.monotonic()
   @revision += 1
 }
 
@@ -75,7 +80,8 @@ fn save(next: Study, control: Control? = none) {
 
 fn change(next: Study, control: Control? = none) {
   if next == @study { return }
-  if control is none or control != @last_control { @history.record(@study) }
+  is_same_control = control is not none and control == @last_control
+  if not is_same_control or Clock.monotonic() - @changed_at >= pause { @history.record(@study) }
   save(next, control)
 }
 
