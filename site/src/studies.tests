@@ -123,3 +123,15 @@ test "a double click on the blank sheet doesn't paint on it" {
   tab.click("Undo")
   expect tab.is_visible("4 inks on 3 blocks")
 }
+
+// A file's name can have 255 bytes, and Chromium adds ".crdownload" while it's being written.
+test "a study whose file gave it a very long title can still be downloaded" {
+  set_time_limit(120s)
+  tab = open_with(four_inks())
+  file = study_file.write(Study { design: Design { title: "富".repeat(100), inks: four_inks() } })
+  tab.click("Studies")
+  tab.add_file("long.json", "application/json", file.bytes)
+  tab.type(css("input[type=file]"), "long.json")
+  expect as_file(tab) == file
+  expect tab.downloads()[0].name == "{"富".repeat(60)} - study.json"
+}
