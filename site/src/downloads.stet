@@ -3,6 +3,9 @@ import ./studio
 import ./study_file
 import ./svg_files
 
+// A download fails if its name is too long for the disk. Any title that can be typed fits in this.
+const max_title_bytes = 180
+
 pub fn save_guide(block: Size) {
   offer(
     "block {block + 1}.svg",
@@ -28,6 +31,6 @@ pub fn save_study() {
 }
 
 fn offer(ending: Str, content_type: Str, contents: Str) {
-  name = "{studio.study.design.label()} - {ending}"
+  name = "{studio.study.design.label().first_bytes(max_title_bytes)} - {ending}"
   Files.download(Files.from_bytes(name, content_type, contents.bytes))
 }
