@@ -46,7 +46,7 @@ They end at lists of rectangles, cuts and colors, and say nothing of a call that
 |-|-|
 | Writing those lists as SVG, at full size | Files for generated designs are read back, cell by cell, by a reader that shares no code with the page. |
 | That each screen and download has the right guide or picture | [workshop.tests](site/src/workshop.tests) carves three studies from their downloads, and checks rules 1 to 4 on those blocks. It compares them with each guide and impression on the screen and in the schedule. |
-| That no style turns or hides a drawing, and that the files open and print at full size | [test/pixels.py](test/pixels.py) looks at one study's pixels in Chromium: on a dark phone, on a light desktop, and in the downloaded guide, picture and schedule. It leaves out the slip preview. |
+| That no style turns or hides a drawing, and that the files open and print at full size | [test/pixels.py](test/pixels.py) looks at one study's pixels in Chromium: on a dark phone, on a light desktop, and in the downloaded guide, picture and schedule. |
 | The color that one coat makes, and how dark an ink looks, which rule 6 goes by | Examples, and a comparison with exact filters for up to 12 coats. |
 | The slip preview | A count of every square millimeter, and where each ink lands in generated designs. |
 | Saving and opening files | Generated studies are read back, and damaged ones are refused. |

@@ -84,6 +84,25 @@ def expect_guide(browser, selector, inks, bare):
         assert any(max(seen[point]) < 110 for point in line), f"no outline at {line[16]}"
 
 
+def expect_misprint(browser, slipped, right, down):
+    for label, mm in [("Across", right), ("Up or down", down)]:
+        slider = browser.find(f"""document.querySelector('[aria-label="{label}"]')""")
+        browser.run(f"{slider}.value = {mm}")
+        browser.run(f"{slider}.dispatchEvent(new Event('input', {{bubbles: true}}))")
+
+    def color_at(x, y):
+        color = PAPER
+        for ink in INKS:
+            source = (x - right, y - down) if ink in slipped else (x, y)
+            if is_painted(ink, *((mm - 32) // 8 for mm in source)):
+                color = tuple(map(min, color, ink[0]))
+        return color
+
+    # Each point is in a part of its cell that gets the slipped ink of a cell diagonally next to it.
+    wanted = {(x, y): color_at(x, y) for x in range(27, 424, 8) for y in range(29, 296, 8)}
+    expect_colors(browser.colors(".misprint", SHEET, list(wanted)), wanted)
+
+
 def check_screen(browser, address, width, scheme):
     media = [{"name": "prefers-color-scheme", "value": scheme}]
     window = {"width": width, "height": 2000, "deviceScaleFactor": 1, "mobile": False}
@@ -100,6 +119,9 @@ def check_screen(browser, address, width, scheme):
     browser.click("After impression 2")
     expect_picture(browser, ".work > .washi svg", SHEET, INKS)
     expect_picture(browser, ".strip svg", SHEET, BLOCKS[0])
+    browser.click("Slip")
+    browser.click("Block 2")
+    expect_misprint(browser, BLOCKS[1], right=6, down=-5)
 
 
 def check_downloads(browser):
