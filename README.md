@@ -27,7 +27,7 @@ These are proved for every design, distance and order, as claims of `separate` i
 1. Two inks share a block only if all their cells are at least the chosen distance apart. So they never overlap or touch.
 2. Printing every guide in order puts each ink on just the cells where it was painted.
 3. Every guide is reversed from left to right, including its alignment marks.
-4. Each painted ink is on exactly one block, and an unused ink is on none.
+4. Each painted ink is on exactly one block, and an unused ink is on none. No block is blank.
 5. No grouping that keeps the distance uses fewer blocks, given that an ink isn't split between blocks.
 6. The blocks are in the order that was chosen, and all of a block's inks count toward its place.
 

@@ -77,7 +77,8 @@ pub fn separate(survey: Survey, distance: Distance, order: Order) -> List<Guide>
   // No ink is on two blocks, which would print it darker than it was painted.
   claim carries_each_once(result, survey.inks)
 
-  // Nobody carves a block that could have been saved.
+  // Nobody carves a block that could have been saved, or one with nothing on it.
+  claim every guide in result { not guide.faces.is_empty() }
   claim every fewer in 0..result.size {
     every rival: List<Int> { not is_allowed(survey.inks, distance, rival, fewer) }
   }
