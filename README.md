@@ -7,8 +7,16 @@ It runs in the browser, with no server. It's written in Stet, whose pages are ex
     stet run --watch    # serves it at http://127.0.0.1:8080 (needs Node 22.15 or later)
     stet prove          # proves the claims
     stet test           # runs the tests, some of them in Chromium
-    stet test --scripts # also checks the built page's pixels (needs Python 3.10 or later)
+    stet test --scripts # also checks the built page's pixels, and kills a browser (needs Python 3.10 or later)
     stet release        # writes the site to site/dist
+
+## Open questions for the owner
+
+1. **Should a guide say which plan it's from?** A change of distance, order, color or painting can regroup or renumber the blocks. Guides downloaded before and after it look like one set, but can miss an ink or print one twice. For now, download them all together.
+2. **May one ink be split between blocks?** It never is. Splitting could sometimes save a block, and would mean brushing that ink twice.
+3. **Should Undo outlast a reload?** It doesn't, so a removed ink, or cells moved off the sheet, are then gone for good.
+4. **Should a guide be tiled for A3 or A4?** It's one 448 × 320 mm page, which is larger than either.
+5. **Should a blank sheet or a sample keep the distance and order in use?** They open at 3 cells, lightest first.
 
 ## Using it
 
@@ -18,7 +26,7 @@ Set the **distance** in the panel of blocks. Its bars show how many blocks each 
 - **Carve** shows each block's reversed guide, and downloads it as a full-size SVG.
 - **Print** shows the printing order and the picture after each impression, and downloads them as a schedule for the workshop.
 - **Slip** moves one impression by up to 6 mm each way, and measures the bare paper, wrong color and stray ink.
-- **Studies** has a blank sheet and three samples, and saves and opens files. The browser keeps the study that's open, and the last 12 that others were opened over, even if it crashes. Undo goes back 200 steps, and is cleared by a reload or by a change in another tab. Changes to one field are a single step until you pause for a second.
+- **Studies** has a blank sheet and three samples, and saves and opens files. The browser keeps the study that's open, and the last 12 that others were opened over, even if it crashes. An untouched sample isn't counted. Undo goes back 200 steps, and is cleared by a reload or by a change in another tab. Changes to one field are a single step until you pause for a second.
 
 ## The rules that it keeps
 
@@ -37,10 +45,11 @@ These are proved too:
 - The L meets the sheet's two edges at their corner, and the stop meets the far half of its long edge. Reversed or not, each mark is on the wood, outside the sheet, and at least 16 mm from every cell ([board.stet](site/src/board.stet)).
 - Each cell of a picture is the paper under one coat of each of its inks, and is no lighter than any of them alone ([design.stet](site/src/design.stet)). A coat never lightens what's under it.
 - A face's rectangles fill just its cells, and its outline has every edge of them that borders bare wood, and no other. A picture's rectangles put each color on just its cells ([shapes.stet](site/src/shapes.stet)).
+- Adding a study to the replaced ones drops no other, except the oldest when there are 12 ([drawer.stet](site/src/drawer.stet)).
 
 ### Where the proofs stop
 
-They end at lists of rectangles, cuts and colors, and say nothing of a call that panics. The rest is only tested.
+They end at lists of rectangles, cuts, colors and studies, and say nothing of a call that panics. The rest is only tested.
 
 | What | How it's tested |
 |-|-|
@@ -50,6 +59,7 @@ They end at lists of rectangles, cuts and colors, and say nothing of a call that
 | The color that one coat makes, and how dark an ink looks, which rule 6 goes by | Examples, and a comparison with exact filters for up to 12 coats. |
 | The slip preview | A count of every square millimeter, and where each ink lands in generated designs. |
 | Saving and opening files | Generated studies are read back, and damaged ones are refused. |
+| That the open study and the replaced ones are kept | A study is replaced in each way, from either of two tabs, and opened again after a reload. [test/crash.py](test/crash.py) kills Chromium and starts it again. |
 | The figures on the page, the shapes that the tools paint, and Undo | Examples. |
 
 A study from a file or from the browser's storage is checked as it's read, and refused whole if any part is wrong.
