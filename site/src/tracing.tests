@@ -69,6 +69,15 @@ pub fn Drawing.faces(self) -> List<Traced> {
   faces
 }
 
+// The code of the plan that a guide says it's from.
+pub fn Drawing.code(self) -> Text {
+  [code] = @captions.filter_map(caption => caption.strip_prefix("Plan ")) else {
+    panic("it doesn't name one plan")
+  }
+
+  code
+}
+
 // The color of each cell of a picture.
 pub fn Drawing.colors(self) -> List<Text> {
   for tag in @paths {
