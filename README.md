@@ -12,11 +12,10 @@ It runs in the browser, with no server. It's written in Stet, whose pages are ex
 
 ## Open questions for the owner
 
-1. **Should a guide say which plan it's from?** A change of distance, order, color or painting can regroup or renumber the blocks. Guides downloaded before and after it look like one set, but can miss an ink or print one twice. For now, download them all together.
-2. **May one ink be split between blocks?** It never is. Splitting could sometimes save a block, and would mean brushing that ink twice.
-3. **Should Undo outlast a reload?** It doesn't, so a removed ink, or cells moved off the sheet, are then gone for good.
-4. **Should a guide be tiled for A3 or A4?** It's one 448 × 320 mm page, which is larger than either.
-5. **Should a blank sheet or a sample keep the distance and order in use?** They open at 3 cells, lightest first.
+1. **May one ink be split between blocks?** It never is. Splitting could sometimes save a block, and would mean brushing that ink twice.
+2. **Should Undo outlast a reload?** It doesn't, so a removed ink, or cells moved off the sheet, are then gone for good.
+3. **Should a guide be tiled for A3 or A4?** It's one 448 × 320 mm page, which is larger than either.
+4. **Should a blank sheet or a sample keep the distance and order in use?** They open at 3 cells, lightest first.
 
 ## Using it
 
@@ -27,6 +26,15 @@ Set the **distance** in the panel of blocks. Its bars show how many blocks each 
 - **Print** shows the printing order and the picture after each impression, and downloads them as a schedule for the workshop.
 - **Slip** moves one impression by up to 6 mm each way, and measures the bare paper, wrong color and stray ink.
 - **Studies** has a blank sheet and three samples, and saves and opens files. The browser keeps the study that's open, and the last 12 that others were opened over, even if it crashes. An untouched sample isn't counted. Undo goes back 200 steps, and is cleared by a reload or by a change in another tab. Changes to one field are a single step until you pause for a second.
+
+### The plan's code
+
+A change of distance, order, color or painting can regroup or renumber the blocks. So each plan has a code of eight capitals and digits, such as TJ3RCHM9, and **guides with one code, numbered from 1 to the last, rebuild the design cell for cell.**
+
+- It's in each downloaded guide's caption, with the title and "Block 2 of 5". It's also in the panel of blocks, at the head of the schedule, and in the file name of each guide, picture and schedule. A blank sheet has none.
+- It depends only on what's carved: the blocks' order, and the separate area of each ink on each block. So it's the same in any browser, on any day.
+- Two different carvings have the same code by a chance of **1 in 110 billion** (24⁸). It's taken from a SHA-256 hash, and written in 23456789ACEFHJKMNPRTVWXY, which leaves out the look-alikes.
+- It doesn't vouch for names or colors. If an ink is renamed, or two inks with the very same area trade blocks, older guides still carve the right blocks but may name the wrong ink. Print by the latest schedule.
 
 ## The rules that it keeps
 

@@ -94,9 +94,14 @@ class Browser:
 
     def download(self, button, name):
         self.click(button)
-        file = self.folder / f"Trial - {name}"
-        wait_until(lambda: file.exists() and file.stat().st_size > 0, name)
-        return file.as_uri()
+        pattern = f"* - {self.plan_code()} - {name}"
+        wait_until(lambda: any(file.stat().st_size for file in self.folder.glob(pattern)), name)
+        [file] = self.folder.glob(pattern)
+        return file.rename(self.folder / f"{self.last_id} {name}").as_uri()
+
+    def plan_code(self):
+        shown = self.find("document.querySelector('aside .plan b')")
+        return self.run(f"{shown}.textContent").removeprefix("Plan ")
 
     def box(self, selector):
         element = self.find(f"document.querySelector({selector!r})")

@@ -6,6 +6,7 @@ browser won't open. Positions here are in millimeters from the board's top left 
 """
 import base64
 import contextlib
+import itertools
 import json
 import math
 import re
@@ -44,8 +45,8 @@ def saved_inks():
     return inks
 
 
-def store(browser, inks):
-    study = json.dumps({"title": "Trial", "distance": 3, "order": "lightest_first", "inks": inks})
+def store(browser, inks, title="Trial"):
+    study = json.dumps({"title": title, "distance": 3, "order": "lightest_first", "inks": inks})
     browser.run(f"localStorage.setItem('woodblock-study', {json.dumps(study)})")
 
 
@@ -176,7 +177,7 @@ def expect_full_size_pdf(browser):
     assert page_sizes(pdf) == [(448, 320)], f"its pages measure {page_sizes(pdf)} mm"
 
 
-def check_caption(browser, address, names):
+def check_caption(browser, address, names, title):
     """Downloads the guide of a block that all these inks share, and looks for their names."""
     rows = [["." * 4 * i + "#" + "." * (47 - 4 * i)] + ["." * 48] * 31 for i in range(len(names))]
     inks = [
@@ -184,24 +185,25 @@ def check_caption(browser, address, names):
         for name, cells in zip(names, rows)
     ]
     browser.visit(address)
-    store(browser, inks)
+    store(browser, inks, title)
     browser.visit(address)
     browser.click("Carve")
+    heading = f"Block 1 of 1 · Plan {browser.plan_code()}"
     browser.visit(browser.download("Download this guide", "block 1.svg"))
-    (browser.folder / "Trial - block 1.svg").unlink()
 
     lines = browser.run("""[...document.querySelectorAll("text")].map(line => {
         const {x, y, width, height} = line.getBBox();
         return [line.textContent, x, y, x + width, y + height];
     })""")
-    for name in names:
+    for name in [*names, heading, title.strip()[:59]]:
         assert any(name in line[0] for line in lines), f"{name} isn't named"
     for text, left, top, right, bottom in lines:
         assert 0 <= left and right <= 448, f"{text!r} is cut off, at {right:.0f} mm"
         is_in_margin = 0 <= top and bottom <= 32 or 288 <= top and bottom <= 304 and right <= 432
         assert is_in_margin, f"{text!r} lies on the picture or the marks"
-    for above, below in zip(lines, lines[1:]):
-        assert above[4] <= below[2], f"{above[0]!r} overlaps the next line"
+    for first, later in itertools.combinations(lines, 2):
+        is_before = first[4] <= later[2] or first[3] <= later[1]
+        assert is_before, f"{first[0]!r} overlaps {later[0]!r}"
 
 
 def main():
@@ -216,7 +218,8 @@ def main():
             check_downloads(browser)
             # The last is longer than its field allows, as a name in a file may be.
             for name in ["W" * 22, "藍" * 22, "Dayflower blue, wash ", "Sumi", "M" * 80]:
-                check_caption(browser, address, [f"{name}{i}" for i in range(10, 22)])
+                check_caption(browser, address, [f"{name}{i}" for i in range(10, 22)], name * 5)
+            check_caption(browser, address, ["W" * 24] * 12, "W" * 60)
 
 
 main()

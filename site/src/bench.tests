@@ -69,6 +69,12 @@ pub fn opaque(fill: Str) -> Text {
 
 pub fn blocks(tab: BrowserTab) -> List<Text> { tab.texts(css(".blocks li")) }
 
+// The code that the panel of blocks shows.
+pub fn code_on_screen(tab: BrowserTab) -> Text {
+  [shown] = tab.texts(css("aside .plan b")) else panic("the panel doesn't show one code")
+  shown.strip_prefix("Plan ") else panic("the code has no label")
+}
+
 pub fn point_at_cell(tab: BrowserTab, column: Int, row: Int) {
   tab.point_at("Painting sheet", F64(36 + column * 8), F64(36 + row * 8))
 }

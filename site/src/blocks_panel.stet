@@ -20,6 +20,12 @@ pub view BlocksPanel() {
         <p>{saving(@used, @blocks)}</p>
       }
     </hgroup>
+    if studio.plan is some(plan) {
+      <p class="plan">
+        <b>"Plan {plan.code}"</b>
+        <small>"Carve only from guides that all have this code."</small>
+      </p>
+    }
     <DistanceField/>
     <ol class="blocks">
       for i, guide in studio.guides key i {

@@ -39,9 +39,10 @@ test "the bars count the blocks at every distance" {
   expect tab.texts(css(".bars button")).join(" ") == "2 2 3 3 3 3 3 3 3 3 3 3"
 }
 
-test "a blank sheet needs no blocks" {
+test "a blank sheet needs no blocks, and has no code" {
   tab = open_with(samples.blank().inks)
   expect tab.is_visible("No blocks yet") and blocks(tab).is_empty()
+  expect tab.count(css("aside .plan")) == 0
 }
 
 test "a block opens its carving guide" {

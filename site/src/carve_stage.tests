@@ -1,5 +1,5 @@
 import test_tabs { BrowserTab, css, role }
-import ./bench { four_inks, open_with }
+import ./bench { code_on_screen, four_inks, open_with }
 import ./samples
 
 with test_tabs
@@ -21,7 +21,7 @@ test "a guide is reversed, marks and all, on the screen and in its file" {
 
   tab.click("Download this guide")
   file = tab.downloads()[0]
-  expect file.name == "Trial - block 2.svg"
+  expect file.name == "Trial - {code_on_screen(tab)} - block 2.svg"
   for part in [
     gray_face,
     gray_outline,

@@ -19,6 +19,12 @@ pub fn Design.label(self) -> Text {
   if @title.is_blank() { "Untitled study" } else { @title.trim() }
 }
 
+// A title from a file may be longer than the 60 characters that can be typed.
+pub fn Design.short_label(self) -> Text {
+  whole = @label()
+  if whole.char_count() <= 60 { whole } else { "{whole.first_chars(59)}…" }
+}
+
 // How the ink looks by itself on the paper.
 pub fn Ink.tint(self) -> Color { paper.under(@pigment, @strength) }
 

@@ -1,3 +1,4 @@
+import ./plan { Plan }
 import ./schedule { schedule_html }
 import ./studio
 import ./study_file
@@ -8,26 +9,34 @@ const max_title_bytes = 180
 
 pub fn save_guide(block: Size) {
   offer(
-    "block {block + 1}.svg",
+    "{open_plan().code} - block {block + 1}.svg",
     "image/svg+xml",
-    svg_files.guide_svg(studio.guides[block], studio.inks).xml(),
+    svg_files.guide_svg(open_plan(), block, studio.study.design).xml(),
   )
 }
 
 pub fn save_impression(count: Size) {
   offer(
-    "impression {count}.svg",
+    "{open_plan().code} - impression {count}.svg",
     "image/svg+xml",
     svg_files.picture_svg(studio.impressions[count]).xml(),
   )
 }
 
 pub fn save_schedule() {
-  offer("schedule.html", "text/html", schedule_html(studio.study, studio.guides).text())
+  offer(
+    "{open_plan().code} - schedule.html",
+    "text/html",
+    schedule_html(studio.study, open_plan()).text(),
+  )
 }
 
 pub fn save_study() {
   offer("study.json", "application/json", study_file.write(studio.study))
+}
+
+fn open_plan() -> Plan {
+  studio.plan else panic("a blank sheet offers no such download")
 }
 
 fn offer(ending: Str, content_type: Str, contents: Str) {

@@ -1,17 +1,18 @@
 // Guides are downloaded one by one, and the study may change in between. These tests tell which
 // belong together as a carver has to, from what's on the guides.
-import test_tabs { BrowserTab, css, open_tab, wait }
-import ./bench { open_with }
+import test_tabs { BrowserTab, css, open_tab, role, wait }
+import ./bench { code_on_screen, open_with, paint }
 import ./color { Color }
 import ./design { Design, Ink, Inks }
 import ./grid { Area }
-import ./separation { Order }
+import ./plan { plan_of }
+import ./separation { Order, separate }
 import ./sketches { dots, ink }
 import ./spacing { Distance }
 import ./study_file { Study }
+import ./survey { Survey }
+import ./svg_files { guide_svg }
 import ./tracing { Drawing, drawings_in }
-
-with test_tabs
 
 data Download { name: Text, drawing: Drawing }
 
@@ -30,7 +31,7 @@ fn choose_order(tab: BrowserTab, order: Str) {
   tab.type("Order", order)
 }
 
-test "guides from before and after a change of order don't look like one set" {
+test "guides from before and after a change of order don't look like one set" with test_tabs {
   tab = open_tab("/")
   first = download_guide(tab, 2)
   choose_order(tab, "Darkest first")
@@ -38,13 +39,44 @@ test "guides from before and after a change of order don't look like one set" {
   for (guide, number) in [(first, 2), (second, 4)] {
     captions = guide.drawing.captions
     expect captions.has("Iron red, Ripple blue")
-    expect captions.has("Fuji at dawn") and captions.has("Block {number} of 5")
+    expect captions.has("Fuji at dawn")
+      and captions.has("Block {number} of 5 · Plan {guide.drawing.code()}")
     expect guide.name == "Fuji at dawn - {guide.drawing.code()} - block {number}.svg"
   }
 
   expect first.drawing.code() != second.drawing.code()
   choose_order(tab, "Lightest first")
   expect download_guide(tab, 4).drawing.code() == first.drawing.code()
+}
+
+test "the code outlasts all that isn't carved, but not the loss of one cell" with test_tabs {
+  set_time_limit(120s)
+  tab = open_tab("/")
+  code = code_on_screen(tab)
+  tab.click("Paint with Indigo")
+  tab.type("Ink name", "Night")
+  expect code_on_screen(tab) == code
+  tab.click("Add ink")
+  tab.click(role(:menuitem, "Gamboge"))
+  wait(1s)
+  expect tab.is_visible("Paint with Gamboge") and code_on_screen(tab) == code
+  tab.click("Studies")
+  tab.type("Title", "Fuji again")
+  tab.click("Save as a file")
+  expect code_on_screen(tab) == code
+
+  fresh = open_with(bench.four_inks(), browser: "fresh")
+  fresh.click("Studies")
+  fresh.add_file("again.json", "application/json", tab.downloads()[0].body)
+  fresh.type(css("input[type=file]"), "again.json")
+  wait(1s)
+  expect code_on_screen(fresh) == code
+  fresh.click("Paint with Night")
+  fresh.click("Eraser")
+  paint(fresh, (0, 0), (0, 0))
+  expect code_on_screen(fresh) != code
+  fresh.click("Undo")
+  expect code_on_screen(fresh) == code
 }
 
 // Three inks on a few spots, so that they often overlap, share a block or trade places.
@@ -88,16 +120,8 @@ fn edited(take study: Study, step: Edit) -> Study {
   Study { ..study, design: Design { title: "{study.design.title}'", inks } }
 }
 
-// The areas that a guide prints, in no particular order.
-fn printed_areas(guide: Drawing) -> List<Area> {
-  guide.faces().map(face => face.printed().area).sorted()
-}
-
-test "whatever changes between downloads, guides with one code rebuild the design" (
-  spots: (Spot, Spot, Spot),
-  edits: Edits,
-) {
-  set_time_limit(120s)
+// A study as it began, and after each edit.
+fn versions(spots: (Spot, Spot, Spot), edits: [Edit]) -> List<Study> {
   inks: Inks = [
     ink("Yellow", "#ffff00", spot_area(spots.0)),
     ink("Red", "#ff0000", spot_area(spots.1)),
@@ -106,28 +130,71 @@ test "whatever changes between downloads, guides with one code rebuild the desig
   var studies: List<Study> = [Study { design: Design { title: "Trial", inks } }]
   for i, step in edits { studies.push(edited(studies[i], step)) }
 
-  tab = open_with(inks)
-  var sets = List<List<Drawing>>()
-  for study in studies {
-    tab.store(:unsent, "woodblock-study", study_file.write(study))
-    count = tab.count(css(".blocks li"))
-    guides = List.filled_by(count, block => download_guide(tab, block + 1).drawing)
-    painted = study.design.inks.filter(used => used.area.has(true)).map(used => used.area)
-    expect guides.flat_map(printed_areas).sorted() == painted.sorted()
-    for block, guide in guides {
-      expect guide.code() == guides[0].code()
-      expect guide.captions.has("Block {block + 1} of {count}")
-        and guide.captions.has(study.design.title)
-    }
+  studies
+}
 
-    if count > 0 { sets.push(guides) }
-  }
+// The areas that a guide prints, in no particular order.
+fn printed_areas(guide: Drawing) -> List<Area> {
+  guide.faces().map(face => face.printed().area).sorted()
+}
 
-  // Two sets have one code just when each guide could stand in for the other's of that number.
+// `sets` has all the guides of each study.
+fn expect_safe_to_mix(studies: [Study], sets: [List<Drawing>]) {
+  carvings = sets.map(guides => guides.map(printed_areas))
   for i, guides in sets {
-    for earlier in sets[..i] {
-      expect (guides[0].code() == earlier[0].code())
-        == (guides.map(printed_areas) == earlier.map(printed_areas))
+    design = studies[i].design
+    painted = design.inks.filter(used => used.area.has(true)).map(used => used.area)
+    expect carvings[i].flat_map(areas => areas).sorted() == painted.sorted()
+    for block, guide in guides {
+      expect guide.captions.has("Block {block + 1} of {guides.size} · Plan {guides[0].code()}")
+      expect guide.captions.has(design.title)
+    }
+
+    // Two sets have one code just when each guide could stand in for the other's of that number.
+    for j, earlier in sets[..i] {
+      expect (guides.first()?.code() == earlier.first()?.code()) == (carvings[i] == carvings[j])
     }
   }
+}
+
+test "whatever is edited, guides with one code rebuild the design" (
+  spots: (Spot, Spot, Spot),
+  edits: Edits,
+) {
+  studies = versions(spots, edits)
+  sets = studies.map(study => {
+    guides = separate(Survey(study.design.inks), study.distance, study.order)
+    plan = plan_of(guides) else return List<Drawing>()
+    List.filled_by(
+      guides.size,
+      block => drawings_in(guide_svg(plan, block, study.design).text())[0],
+    )
+  })
+
+  expect_safe_to_mix(studies, sets)
+}
+
+test "so do the page's downloads, with each kind of edit in between" with test_tabs {
+  set_time_limit(120s)
+  studies = versions((0, 1, 5), [
+    :swap(0, 2),
+    :distance(5),
+    :order(:darkest_first),
+    :rename(1),
+    :recolor(2, Color { red: 0, green: 0, blue: 0 }),
+    :toggle(0, 1),
+    :merge(0, 1),
+    :add_unused,
+  ])
+
+  tab = open_with(studies[0].design.inks)
+  sets = studies.map(study => {
+    tab.store(:unsent, "woodblock-study", study_file.write(study))
+    guides =
+      List.filled_by(tab.count(css(".blocks li")), block => download_guide(tab, block + 1).drawing)
+    expect code_on_screen(tab) == guides[0].code()
+    guides
+  })
+
+  expect_safe_to_mix(studies, sets)
 }

@@ -1,5 +1,5 @@
 import test_tabs { BrowserTab, css, wait }
-import ./bench { blocks, drawn, four_inks, open_with, stacked_inks }
+import ./bench { blocks, code_on_screen, drawn, four_inks, open_with, stacked_inks }
 
 with test_tabs
 
@@ -38,7 +38,7 @@ test "the download is the picture that's on show" {
   tab.click("After impression 2")
   tab.click("Download this picture")
   file = tab.downloads()[0]
-  expect file.name == "Trial - impression 2.svg"
+  expect file.name == "Trial - {code_on_screen(tab)} - impression 2.svg"
   expect file.body.contains("M32 64h16v8h-16z") and not file.body.contains(green_overlap)
 }
 
@@ -75,6 +75,8 @@ test "the schedule pairs each guide with the picture after it" {
   schedule = tab.downloads()[0].body.utf8_lossy()
   [intro, first, second, third] =
     schedule.split_text("<section>").list() else panic("not three steps")
+  expect tab.downloads()[0].name == "Trial - {code_on_screen(tab)} - schedule.html"
+  expect intro.contains("<b>Plan {code_on_screen(tab)}</b>")
   expect intro.contains("Print 3 blocks") and intro.contains("least 24 mm apart")
   expect first.contains("Block 1: Yellow 100%") and not first.contains("M32 64h16v8h-16z")
   expect second.contains("M400 64h16v8h-16z") and second.contains("M32 64h16v8h-16z")

@@ -1,23 +1,25 @@
 // The whole plan as one web page, to print out and pin up in the workshop.
 import markup
-import ./design { Ink, picture_of }
+import ./design { Design, picture_of }
 import ./grid { cell_mm }
-import ./guide { Guide, print }
+import ./guide { print }
+import ./plan { Plan }
 import ./study_file { Study }
 import ./svg_files { guide_svg, picture_svg }
 
 const style: Html = embed "schedule_style.html"
 
-pub fn schedule_html(study: Study, guides: [Guide]) -> Html {
+pub fn schedule_html(study: Study, plan: Plan) -> Html {
   title = study.design.label()
-  steps = List.filled_by(guides.size, block => step(guides, block, study.design.inks))
+  steps = List.filled_by(plan.guides.size, block => step(plan, block, study.design))
   """
     <!doctype html>
     <html lang="en">
     <head><meta charset="utf-8"><title>{title}</title>{style}</head>
     <body>
     <h1>{title}</h1>
-    <p>Print {guides.size.with_noun("block", "blocks")} in this order. Inks that share one are at
+    <p><b>Plan {plan.code}</b></p>
+    <p>Print {plan.guides.size.with_noun("block", "blocks")} in this order. Inks that share one are at
     least {study.distance * cell_mm} mm apart. These guides aren't full size.</p>
     {steps}
     </body>
@@ -25,9 +27,10 @@ pub fn schedule_html(study: Study, guides: [Guide]) -> Html {
     """
 }
 
-fn step(guides: [Guide], block: Size, inks: [Ink]) -> Html {
+fn step(plan: Plan, block: Size, design: Design) -> Html {
+  (guides, inks) = (plan.guides, design.inks)
   recipe = guides[block].faces.map(face => "{inks[face.ink].label()} {inks[face.ink].strength}%")
-  carving = guide_svg(guides[block], inks)
+  carving = guide_svg(plan, block, design)
   printed = picture_svg(picture_of(print(guides[..block + 1], inks)))
   """
     <section>

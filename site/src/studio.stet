@@ -6,6 +6,7 @@ import extra/undo
 import ./design { Ink, Inks }
 import ./drawer
 import ./guide { print }
+import ./plan { plan_of }
 import ./samples
 import ./separation { Order, separate }
 import ./spacing { Distance }
@@ -44,6 +45,7 @@ pub live is_unreadable = @slot.is_unreadable or (@slot.found is none and @former
 pub live inks = @study.design.inks
 pub live gaps = Survey(@inks)
 pub live guides = separate(@gaps, @study.distance, @study.order)
+pub live plan = plan_of(@guides)
 
 // The clean sheet, and then the sheet after each impression. They're printed from the guides.
 pub live impressions =

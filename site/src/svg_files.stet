@@ -2,9 +2,8 @@
 import markup
 import ./board { Rect }
 import ./color { paper }
-import ./design { Ink, Picture }
-import ./grid { cell_mm, columns }
-import ./guide { Guide }
+import ./design { Design, Picture }
+import ./plan { Plan }
 import ./shapes
 
 // A browser shrinks a drawing to fit its page, even at 100%, so a file asks for a page of its own
@@ -12,7 +11,8 @@ import ./shapes
 const full_size_style: Html = embed "full_size_style.html"
 
 // It has no wood behind it, since it's to be traced onto the block.
-pub fn guide_svg(guide: Guide, inks: [Ink]) -> Html {
+pub fn guide_svg(plan: Plan, block: Size, design: Design) -> Html {
+  (guide, inks) = (plan.guides[block], design.inks)
   var parts = List<Html>()
   for face in guide.faces {
     ink = inks[face.ink]
@@ -24,6 +24,12 @@ pub fn guide_svg(guide: Guide, inks: [Ink]) -> Html {
 
   parts.push("<path d='{shapes.path(guide.marks)}' fill='black'/>")
   parts.push(caption("Already reversed.", baseline: 7))
+  parts.push(
+    "<text x='74' y='7' font-size='4' font-family='sans-serif' font-weight='bold'>{plan.heading(block)}</text>"
+  )
+
+  // The title comes last on its line, so that no letters can push it over the code.
+  parts.push(caption(design.short_label(), baseline: 7, left: 168))
   names = guide.faces.map(face => inks[face.ink].label())
   for line, three in names.chunks(3) {
     parts.push(caption(three.join(", "), baseline: 12 + 5 * line))
@@ -33,10 +39,10 @@ pub fn guide_svg(guide: Guide, inks: [Ink]) -> Html {
   document(parts)
 }
 
-// A letter is at most about as wide as its size, so this is no wider than the picture.
-fn caption(words: Str, baseline: Int) -> Html {
-  size = min(4.0, F64(columns * cell_mm) / F64(words.char_count()))
-  "<text x='{board.margin}' y='{baseline}' font-size='{size.to_fixed(2)}'>{words}</text>"
+// A letter is at most about as wide as its size, so this ends by the picture's right edge.
+fn caption(words: Str, baseline: Int, left: Int = board.margin) -> Html {
+  size = min(4.0, F64(board.width - board.margin - left) / F64(words.char_count()))
+  "<text x='{left}' y='{baseline}' font-size='{size.to_fixed(2)}'>{words}</text>"
 }
 
 // A printer with smaller paper may still shrink a guide, and only a ruler can tell.

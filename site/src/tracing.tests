@@ -71,7 +71,7 @@ pub fn Drawing.faces(self) -> List<Traced> {
 
 // The code of the plan that a guide says it's from.
 pub fn Drawing.code(self) -> Text {
-  [code] = @captions.filter_map(caption => caption.strip_prefix("Plan ")) else {
+  [code] = @captions.filter_map(caption => caption.cut_text(" · Plan ").1) else {
     panic("it doesn't name one plan")
   }
 
