@@ -10,13 +10,6 @@ It runs in the browser, with no server. It's written in Stet, whose pages are ex
     stet test --scripts # also checks the built page's pixels, and kills a browser (needs Python 3.10 or later)
     stet release        # writes the site to site/dist
 
-## Open questions for the owner
-
-1. **May one ink be split between blocks?** It never is. Splitting could sometimes save a block, and would mean brushing that ink twice.
-2. **Should Undo outlast a reload?** It doesn't, so a removed ink, or cells moved off the sheet, are then gone for good.
-3. **Should a guide be tiled for A3 or A4?** It's one 448 × 320 mm page, which is larger than either.
-4. **Should a blank sheet or a sample keep the distance and order in use?** They open at 3 cells, lightest first.
-
 ## Using it
 
 Set the **distance** in the panel of blocks. Its bars show how many blocks each distance would take.
@@ -35,6 +28,17 @@ A change of distance, order, color or painting can regroup or renumber the block
 - It depends only on what's carved: the blocks' order, and the separate area of each ink on each block. So it's the same in any browser, on any day.
 - Two different carvings have the same code by a chance of **1 in 110 billion** (24⁸). It's taken from a SHA-256 hash, and written in 23456789ACEFHJKMNPRTVWXY, which leaves out the look-alikes.
 - It doesn't vouch for names or colors. If an ink is renamed, or two inks with the very same area trade blocks, older guides still carve the right blocks but may name the wrong ink. Print by the latest schedule.
+
+### Guides for A4
+
+A single guide is 448 × 320 mm, which is larger than A3. Saved as a PDF, it has a page of that size. A printer with smaller paper may shrink it even at 100%, so measure the marks as its margin says.
+
+"Download all guides for A4" gives one HTML file, which needs no network, and prints unshrunk on A4 or US Letter. **A block's four pages, joined at their crosses, are exactly its reversed guide, marks included, at full size.**
+
+- Each block has four landscape pages, even if one is empty: upper left, upper right, lower left and lower right, as the reversed guide is seen. The blocks are in printing order, and there are no other pages.
+- A page shows its quarter and 8 mm past each inner edge, which is 232 × 168 mm. Everything is at least 10 mm from the paper's edges.
+- Thin crosses lie along each seam. They're diagonal, which no cut is. Hold two pages to the light to lay one's crosses over the other's.
+- Outside the drawing are the title, "Block 2 of 5", the code, the quarter's name, "Already reversed" and a line of 100 mm. Measure that before carving, since a print dialog can still be set to scale.
 
 ## The rules that it keeps
 
@@ -72,16 +76,18 @@ They end at lists of rectangles, cuts, colors and studies, and say nothing of a 
 
 A study from a file or from the browser's storage is checked as it's read, and refused whole if any part is wrong.
 
-A guide is 448 × 320 mm, which is larger than A3. Saved as a PDF, it has a page of that size. A printer with smaller paper may shrink it even at 100%, so measure the marks as its margin says.
-
 ## Where the spec was silent
 
-- **Distance** is the bare wood between two cells, in a straight line from edge to edge. It's from 1 to 12 cells, and a gap of exactly the distance is enough. A cell is 8 mm.
+- **The sheet** is 48 × 32 cells of 8 mm, with up to 12 inks.
+- **An ink is never split** between blocks, even where that would save one.
+- **A blank sheet or a sample** opens at 3 cells, lightest first.
+- **Undo** doesn't outlast a reload.
+- **Distance** is the bare wood between two cells, in a straight line from edge to edge. It's from 1 to 12 cells, and a gap of exactly the distance is enough.
 - **An impression** prints all of one block's inks together, so they slip together too.
 - **The order** is lightest first, darkest first or smallest area first. A block is as dark as its darkest ink. Blocks are numbered in printing order, so a change of order or color can renumber them.
 - **Inks mix** as colored filters do, so every order ends in the same picture. Real pigments will differ somewhat.
 - **A slip** is given as where the impression lands on the finished print.
-- **A downloaded guide** has a caption in its margin that isn't reversed or carved. It shows which side is up, names the inks, and says how to check the size. A character that SVG forbids in an ink's name is shown there as �.
+- **A downloaded guide** has a caption in its margin that isn't reversed or carved. It shows which side is up, names the study, the block, the plan and the inks, and says how to check the size. A title is shortened if it has over 60 characters, or is too wide for an A4 page. A character that SVG forbids in an ink's name is shown there as �.
 
 ## The code
 
