@@ -45,16 +45,16 @@ pub proof fn cells_turn_with_the_board(column: Column, row: Row) {
   claim is_mirror_image(cell_rect(columns - 1 - column, row), cell_rect(column, row))
 }
 
-spec fn right(rect: Rect) -> Int { rect.left + rect.width }
-spec fn bottom(rect: Rect) -> Int { rect.top + rect.height }
+pub spec fn right(rect: Rect) -> Int { rect.left + rect.width }
+pub spec fn bottom(rect: Rect) -> Int { rect.top + rect.height }
 
-spec fn is_within(inner: Rect, outer: Rect) -> Bool {
+pub spec fn is_within(inner: Rect, outer: Rect) -> Bool {
   outer.left <= inner.left < right(inner) <= right(outer)
     and outer.top <= inner.top < bottom(inner) <= bottom(outer)
 }
 
 // A strip this wide runs between them. If that's 0, they may touch but don't overlap.
-spec fn are_clear(one: Rect, other: Rect, mm: Int) -> Bool {
+pub spec fn are_clear(one: Rect, other: Rect, mm: Int) -> Bool {
   right(one) + mm <= other.left
     or right(other) + mm <= one.left
     or bottom(one) + mm <= other.top
