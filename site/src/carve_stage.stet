@@ -43,9 +43,14 @@ pub view CarveStage() {
       } else {
         <span class="muted">"This block has one ink."</span>
       }
-      <button class="primary" on.click={downloads.save_guide(@shown)}>
-        <Icon name={icons.download}/>"Download this guide"
-      </button>
+      <div class="row">
+        <button on.click={downloads.save_a4_guides()}>
+          <Icon name={icons.download}/>"Download all guides for A4"
+        </button>
+        <button class="primary" on.click={downloads.save_guide(@shown)}>
+          <Icon name={icons.download}/>"Download this guide"
+        </button>
+      </div>
     </div>
     <Block guide={@guide} id="guide" role="img" aria-label="Carving guide for block {@shown + 1}">
       <path class="sheet-edge" d={shapes.path([board.sheet])}/>
@@ -63,7 +68,7 @@ pub view CarveStage() {
     </Block>
     <p class="caption">
       "Leave {@guide.raised_cells().with_commas()} of {cell_count.with_commas()} cells standing. "
-      "The download is full size, at {board.width} × {board.height} mm, which is larger than A3."
+      "Both downloads are full size: {board.width} × {board.height} mm, or four pages of A4 or US Letter to a block."
     </p>
   </div>
 }

@@ -1,3 +1,4 @@
+import ./a4_guides { a4_guides_html }
 import ./plan { Plan }
 import ./schedule { schedule_html }
 import ./studio
@@ -12,6 +13,14 @@ pub fn save_guide(block: Size) {
     "{open_plan().code} - block {block + 1}.svg",
     "image/svg+xml",
     svg_files.guide_svg(open_plan(), block, studio.study.design).xml(),
+  )
+}
+
+pub fn save_a4_guides() {
+  offer(
+    "{open_plan().code} - guides for A4.html",
+    "text/html",
+    a4_guides_html(open_plan(), studio.study.design).text(),
   )
 }
 

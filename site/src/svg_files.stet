@@ -2,7 +2,8 @@
 import markup
 import ./board { Rect }
 import ./color { paper }
-import ./design { Design, Picture }
+import ./design { Design, Ink, Picture }
+import ./guide { Guide }
 import ./plan { Plan }
 import ./shapes
 
@@ -10,9 +11,8 @@ import ./shapes
 // size. That doesn't apply to a drawing inside the schedule.
 const full_size_style: Html = embed "full_size_style.html"
 
-// It has no wood behind it, since it's to be traced onto the block.
-pub fn guide_svg(plan: Plan, block: Size, design: Design) -> Html {
-  (guide, inks) = (plan.guides[block], design.inks)
+// The areas, outlines and marks. There's no wood behind them, since they're to be traced onto it.
+pub fn guide_paths(guide: Guide, inks: [Ink]) -> List<Html> {
   var parts = List<Html>()
   for face in guide.faces {
     ink = inks[face.ink]
@@ -23,6 +23,12 @@ pub fn guide_svg(plan: Plan, block: Size, design: Design) -> Html {
   }
 
   parts.push("<path d='{shapes.path(guide.marks)}' fill='black'/>")
+  parts
+}
+
+pub fn guide_svg(plan: Plan, block: Size, design: Design) -> Html {
+  (guide, inks) = (plan.guides[block], design.inks)
+  var parts = guide_paths(guide, inks)
   parts.push(caption("Already reversed.", baseline: 7))
   parts.push(
     "<text x='74' y='7' font-size='4' font-family='sans-serif' font-weight='bold'>{plan.heading(block)}</text>"

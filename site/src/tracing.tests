@@ -44,6 +44,60 @@ pub fn drawings_in(source: Str) -> List<Drawing> {
   finished
 }
 
+// One page of the file for A4. Its window and the middles of its crosses are measured on the guide.
+pub data Page { window: (Int, Int, Int, Int), crosses: List<(Int, Int)>, drawing: Drawing }
+
+pub fn pages_in(source: Str) -> List<Page> {
+  source.split_text("<section>").list()[1..].map(read_page)
+}
+
+fn read_page(source: Str) -> Page {
+  var shapes = List<Tag>(), captions = List<Text>()
+  for token in html.tokens(source) {
+    match token {
+      :start(tag) if not ["header", "footer", "span", "b"].has(tag.name) => shapes.push(tag)
+      :text(words) if not words.is_blank() => captions.push(words.trim())
+      else => {}
+    }
+  }
+
+  expect attributes(shapes[0]) == "svg viewbox=0 0 232 168 width=232mm height=168mm"
+  expect attributes(shapes[1], except: ["viewbox"]) == "svg"
+  [left, top, width, height] = numbers_in(value_of(shapes[1], "viewbox")) else panic("not a window")
+
+  last = shapes.size - 1
+  diagonals = value_of(shapes[last], "d")
+  expect attributes(shapes[last - 1]) == "path d={diagonals} stroke=white stroke-width=0.6"
+  expect attributes(shapes[last], except: ["d"]) == "path stroke=#0050c8 stroke-width=0.15"
+  Page {
+    window: (left, top, width, height),
+    crosses: crosses_in(diagonals).filter(((x, y)) => left < x < left + width and top < y < top + height),
+    drawing: Drawing { paths: shapes[2..last - 1], captions },
+  }
+}
+
+fn crosses_in(path: Str) -> List<(Int, Int)> {
+  var middles = List<(Int, Int)>()
+  for strokes in moves_in(path).chunks(2) {
+    [left, top, _, _] = numbers_in(strokes[0].replace("l", " ")) else panic("not a line")
+    expect strokes == ["{left} {top}l6 6", "{left + 6} {top}l-6 6"]
+    middles.push((left + 3, top + 3))
+  }
+
+  middles
+}
+
+// The areas and marks that fall in a page's window, measured from its own top left corner.
+pub fn Page.solids(self) -> List<(Int, Int, Int, Int)> {
+  filled = @drawing.paths.filter(tag => tag.get("fill") is not none)
+  filled.flat_map(tag => rects_in(value_of(tag, "d"))).filter_map(((x, y, across, down)) => {
+    (left, top) = (max(x - @window.0, 0), max(y - @window.1, 0))
+    right = min(x + across - @window.0, @window.2)
+    bottom = min(y + down - @window.1, @window.3)
+    if left < right and top < bottom { (left, top, right - left, bottom - top) } else { none }
+  })
+}
+
 fn attributes(tag: Tag, except: [Str] = []) -> Text {
   kept = tag.attributes.filter(((name, _)) => not except.has(name))
   "{tag.name} {kept.map(((name, value)) => "{name}={value}").join(" ")}".trim()

@@ -1,13 +1,15 @@
 // Does the workshop's job from just what the page shows and downloads, and checks the spec's rules
 // on that. The proofs stop at the values that these are drawn from.
 import test_tabs { BrowserTab, css, wait }
-import ./bench { open_with, picture_on_screen, stacked_inks }
+import ./bench { code_on_screen, open_with, picture_on_screen, stacked_inks }
 import ./design { Ink, Inks, picture_of }
 import ./grid { Area }
 import ./samples
 import ./sketches { box }
 import ./spacing { leaves_room, narrowest_gap }
-import ./tracing { Drawing, Traced, cells_inside, drawings_in, expect_reversed_marks, trace_face }
+import ./tracing {
+  Drawing, Traced, cells_inside, drawings_in, expect_reversed_marks, pages_in, trace_face,
+}
 
 with test_tabs
 
@@ -115,6 +117,22 @@ test "the guides on the screen and in the schedule are those that are downloaded
 
     rooms = of_each(tab, "#guide", "brush-room", "d").map(outline => cells_inside(outline))
     expect rooms == if faces.size > 1 { faces.map(face => face.area) } else { [] }
+  }
+}
+
+test "so are those in the file for A4, which has the code that the panel shows" {
+  set_time_limit(120s)
+  (inks, distance, order) = each_job()
+  tab = open_job(inks, distance, order)
+  blocks = carve_blocks(tab)
+  tab.click("Download all guides for A4")
+  file = tab.downloads()[blocks.size]
+  code = code_on_screen(tab)
+  expect file.name == "Trial - {code} - guides for A4.html"
+  pages = pages_in(file.text())
+  expect pages.size == 4 * blocks.size
+  for i, page in pages {
+    expect page.drawing.faces() == blocks[i / 4] and page.drawing.code() == code
   }
 }
 
