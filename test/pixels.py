@@ -7,7 +7,6 @@ browser won't open. Positions here are in millimeters from the board's top left 
 import base64
 import contextlib
 import itertools
-import json
 import math
 import re
 import tempfile
@@ -43,11 +42,6 @@ def saved_inks():
     ]
     inks[-1]["name"] = "<b>Soot &\vglue"
     return inks
-
-
-def store(browser, inks, title="Trial"):
-    study = json.dumps({"title": title, "distance": 3, "order": "lightest_first", "inks": inks})
-    browser.run(f"localStorage.setItem('woodblock-study', {json.dumps(study)})")
 
 
 def color_of(inks, column, row, bare):
@@ -185,7 +179,7 @@ def check_caption(browser, address, names, title):
         for name, cells in zip(names, rows)
     ]
     browser.visit(address)
-    store(browser, inks, title)
+    browser.store(inks, title)
     browser.visit(address)
     browser.click("Carve")
     heading = f"Block 1 of 1 · Plan {browser.plan_code()}"
@@ -212,7 +206,7 @@ def main():
         with contextlib.closing(Browser(folder)) as browser:
             browser.open_tab()
             browser.visit(address)
-            store(browser, saved_inks())
+            browser.store(saved_inks())
             check_screen(browser, address, 390, "dark")
             check_screen(browser, address, 1800, "light")
             check_downloads(browser)
