@@ -54,8 +54,12 @@ fn as_bits(area: [Bool]) -> List<u8> {
 
 // Block for block, they have the same separate areas, whichever inks those are for.
 spec fn is_same_carving(one: [Guide], other: [Guide]) -> Bool {
-  one.size == other.size
-    and every block in 0..one.size { is_permutation(areas(one[block]), areas(other[block])) }
+  one.size == other.size and every block in 0..one.size {
+    is_permutation(
+      one[block].faces.map(face => face.area),
+      other[block].faces.map(face => face.area),
+    )
+  }
 }
 
 // Only the hash, then, can give two carvings one code, and nothing can give one carving two.
@@ -87,14 +91,12 @@ proof fn sorts_alike(one: [Area], other: [Area]) {
   claim (ours.sorted() == theirs.sorted()) == is_permutation(one, other)
 
   if is_permutation(one, other) {
-    permutation_map(one, other, as_bits)
-    prove is_permutation(ours.sorted(), theirs.sorted())
     permutation_sorted(ours.sorted(), theirs.sorted(), (a, b) => a < b)
   }
 
   if ours.sorted() == theirs.sorted() {
-    prove is_permutation(ours, theirs)
     prove every area: Area { one.count_of(area) == other.count_of(area) } by {
+      // No two areas have the same bits, so each list has an area as often as it has its bits.
       counts_alike(one, area)
       counts_alike(other, area)
     }
@@ -104,10 +106,7 @@ proof fn sorts_alike(one: [Area], other: [Area]) {
 proof fn counts_alike(all: [Area], area: Area) {
   claim all.map(as_bits).count_of(as_bits(area)) == all.count_of(area)
 
-  if all.size > 0 {
-    counts_alike(all[..all.size - 1], area)
-    prove (as_bits(all[all.size - 1]) == as_bits(area)) == (all[all.size - 1] == area)
-  }
+  if all.size > 0 { counts_alike(all[..all.size - 1], area) }
 }
 
 // A guide that strays in from a plan with the same description does no harm. It has a face for each

@@ -71,7 +71,8 @@ fn read_page(source: Str) -> Page {
   expect attributes(shapes[last], except: ["d"]) == "path stroke=#0050c8 stroke-width=0.15"
   Page {
     window: (left, top, width, height),
-    crosses: crosses_in(diagonals).filter(((x, y)) => left < x < left + width and top < y < top + height),
+    crosses: crosses_in(diagonals)
+      .filter(((x, y)) => left < x < left + width and top < y < top + height),
     drawing: Drawing { paths: shapes[2..last - 1], captions },
   }
 }
