@@ -1,6 +1,7 @@
 import test_tabs { css }
-import ./bench { blocks, four_inks, open_with }
+import ./bench { blocks, code_on_screen, four_inks, open_with }
 import ./samples
+import ./sketches { dots, ink }
 
 with test_tabs
 
@@ -37,6 +38,19 @@ test "inks that overlap never share" {
 test "the bars count the blocks at every distance" {
   tab = open_with(four_inks())
   expect tab.texts(css(".bars button")).join(" ") == "2 2 3 3 3 3 3 3 3 3 3 3"
+}
+
+test "the code changes with the distance only where that regroups the blocks" {
+  tab = open_with([
+    ink("Yellow", "#ffff00", dots([(0, 0)])),
+    ink("Blue", "#0000ff", dots([(4, 0)])),
+  ])
+  codes = [1, 2, 3, 4].map(distance => {
+    tab.type("Distance", "{distance}")
+    code_on_screen(tab)
+  })
+
+  expect codes == ["TJ3RCHM9", "TJ3RCHM9", "TJ3RCHM9", "C225FC9V"]
 }
 
 test "a blank sheet needs no blocks, and has no code" {

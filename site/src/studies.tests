@@ -13,6 +13,16 @@ test "a sample replaces the study, and Undo brings that back" {
   expect tab.is_visible("4 inks on 3 blocks")
 }
 
+test "a blank sheet or a sample opens at 3 cells, lightest first" {
+  tab = open_with(four_inks())
+  tab.click("Print")
+  tab.type("Order", "Darkest first")
+  tab.type("Distance", "7")
+  choose(tab, each("Blank sheet", "Carp and lotus"))
+  study = study_file.parse(as_file(tab)) else panic("it can't be read")
+  expect study.distance == 3 and study.order == :lightest_first
+}
+
 test "a blank study can be opened from any stage" {
   tab = open_with(four_inks())
   tab.click(each("Carve", "Print", "Slip"))
