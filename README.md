@@ -7,7 +7,7 @@ It runs in the browser, with no server. It's written in Stet, whose pages are ex
     stet run --watch    # serves it at http://127.0.0.1:8080 (needs Node 22.15 or later)
     stet prove          # proves the claims
     stet test           # runs the tests, some of them in Chromium
-    stet test --scripts # also checks the built page's pixels, and kills a browser (needs Python 3.10 or later)
+    stet test --scripts # also checks the built page's pixels, prints to PDF and kills a browser (needs Python 3.10 or later)
     stet release        # writes the site to site/dist
 
 ## Using it
@@ -15,7 +15,7 @@ It runs in the browser, with no server. It's written in Stet, whose pages are ex
 Set the **distance** in the panel of blocks. Its bars show how many blocks each distance would take.
 
 - **Paint** with a pointer, a finger, or Space and the arrow keys. Overlap inks to mix them. Under the sheet is the gap from the ink in hand to each of the others, and pointing at one shows where they come closest. The keys B, E, R, O, F and M pick the tools, Ctrl+Z undoes, and Escape drops a stroke.
-- **Carve** shows each block's reversed guide, and downloads it as a full-size SVG.
+- **Carve** shows each block's reversed guide, and downloads it as a full-size SVG, or all of them as one file for A4.
 - **Print** shows the printing order and the picture after each impression, and downloads them as a schedule for the workshop.
 - **Slip** moves one impression by up to 6 mm each way, and measures the bare paper, wrong color and stray ink.
 - **Studies** has a blank sheet and three samples, and saves and opens files. The browser keeps the study that's open, and the last 12 that others were opened over, even if it crashes. An untouched sample isn't counted. Undo goes back 200 steps, and is cleared by a reload or by a change in another tab. Changes to one field are a single step until you pause for a second.
@@ -37,7 +37,7 @@ A single guide is 448 × 320 mm, which is larger than A3. Saved as a PDF, it has
 
 - Each block has four landscape pages, even if one is empty: upper left, upper right, lower left and lower right, as the reversed guide is seen. The blocks are in printing order, and there are no other pages.
 - A page shows its quarter and 8 mm past each inner edge, which is 232 × 168 mm. Everything is at least 10 mm from the paper's edges.
-- Thin crosses lie along each seam. They're diagonal, which no cut is. Hold two pages to the light to lay one's crosses over the other's.
+- Thin crosses lie along each seam. They're diagonal, which no cut is. Trim a page's margin, and lay its crosses over its neighbor's against the light.
 - Outside the drawing are the title, "Block 2 of 5", the code, the quarter's name, "Already reversed" and a line of 100 mm. Measure that before carving, since a print dialog can still be set to scale.
 
 ## The rules that it keeps
@@ -57,6 +57,8 @@ These are proved too:
 - The L meets the sheet's two edges at their corner, and the stop meets the far half of its long edge. Reversed or not, each mark is on the wood, outside the sheet, and at least 16 mm from every cell ([board.stet](site/src/board.stet)).
 - Each cell of a picture is the paper under one coat of each of its inks, and is no lighter than any of them alone ([design.stet](site/src/design.stet)). A coat never lightens what's under it.
 - A face's rectangles fill just its cells, and its outline has every edge of them that borders bare wood, and no other. A picture's rectangles put each color on just its cells ([shapes.stet](site/src/shapes.stet)).
+- Two plans' codes are made from the same text just when their blocks have the same separate areas, in the same order. A guide from such a plan can stand in for the one of its number ([plan.stet](site/src/plan.stet)). Hashing that text to a code is only tested.
+- The four quarters are each 232 × 168 mm, at the guide's four corners, and every cell is whole on one of them. Two that share an edge have two whole crosses in common, at least 100 mm apart, and no cross is on a mark ([quarters.stet](site/src/quarters.stet)).
 - Adding a study to the replaced ones drops no other, except the oldest when there are 12 ([drawer.stet](site/src/drawer.stet)).
 
 ### Where the proofs stop
@@ -68,6 +70,8 @@ They end at lists of rectangles, cuts, colors and studies, and say nothing of a 
 | Writing those lists as SVG, at full size | Files for generated designs are read back, cell by cell, by a reader that shares no code with the page. |
 | That each screen and download has the right guide or picture | [workshop.tests](site/src/workshop.tests) carves three studies from their downloads, and checks rules 1 to 4 on those blocks. It compares them with each guide and impression on the screen and in the schedule. |
 | That no style turns or hides a drawing, and that the files open and print at full size | [test/pixels.py](test/pixels.py) looks at one study's pixels in Chromium: on a dark phone, on a light desktop, and in the downloaded guide, picture and schedule. |
+| That each guide has its own plan's code, and that codes stay the same | [guide_sets.tests](site/src/guide_sets.tests) edits generated studies, and compares their guides' captions with what they print. Four codes are fixed, from a separate program. The chance of a match rests on SHA-256. |
+| That the pages for A4 are the guide, in order, at full size | Files for generated designs are compared with the single guides. [test/paper.py](test/paper.py) prints six studies to PDF on both papers, measures every page, and joins the pages at their crosses. No real printer has been tried. |
 | The color that one coat makes, and how dark an ink looks, which rule 6 goes by | Examples, and a comparison with exact filters for up to 12 coats. |
 | The slip preview | A count of every square millimeter, and where each ink lands in generated designs. |
 | Saving and opening files | Generated studies are read back, and damaged ones are refused. |
@@ -95,8 +99,8 @@ All of it is in site/src, with each file's tests beside it. The tests share sket
 
 | | Files |
 |-|-|
-| The rules | grid, color, design, spacing, ruler, survey, grouping, board, guide, separation, slip, stroke |
-| Drawings, files and data | shapes, svg_files, schedule, study_file, downloads, samples, pigments |
+| The rules | grid, color, design, spacing, ruler, survey, grouping, board, guide, separation, plan, quarters, slip, stroke |
+| Drawings, files and data | shapes, svg_files, a4_guides, schedule, study_file, downloads, samples, pigments |
 | The state | studio, drawer, painter, stages, keys |
 | The views | app, the four `_stage` files, the two `_panel` files, easel, neighbors, sheet, block, slip_table, studies, shield |
 
