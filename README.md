@@ -20,6 +20,18 @@ Set the **distance** in the panel of blocks. Its bars show how many blocks each 
 - **Slip** moves one impression by up to 6 mm each way, and measures the bare paper, wrong color and stray ink.
 - **Studies** has a blank sheet and three samples, and saves and opens files. The browser keeps the study that's open, and the last 12 that others were opened over, even if it crashes. An untouched sample isn't counted. Undo goes back 200 steps, and is cleared by a reload or by a change in another tab. Changes to one field are a single step until you pause for a second.
 
+### Carved blocks
+
+In Carve, "Mark as carved" records a block's inks, and each one's area as its wood. That changes no grouping, number or code. **Until you release it or undo the marking, the block stays in the plan with its letter, and prints each ink only where that ink has wood.**
+
+- It takes the first letter from A that no other has. "Carved A" is shown with its number, on the page and in each download that names blocks. "Release" forgets the record, spare wood included, and its inks are sorted afresh.
+- No other ink joins it. The other inks go on as few new blocks as the distance allows, and all the blocks are ordered and numbered together, by what they print.
+- The distance can't be raised above the narrowest gap between two inks' wood on it. The slider stops there, and the panel names the block.
+- A carved ink's name, pigment and strength change freely. Brush, Box, Oval and Fill paint it only on its own wood, which the sheet outlines, and Move is refused.
+- What's erased of it becomes **spare wood**, as all of it does if it's removed. Every guide hatches spare wood, to be cut away. It never prints, but it limits the distance until "Cuts are done" clears it. Then it can't be painted back, and an ink with no wood left is free again.
+- A change that would leave it with nothing to print is refused whole.
+- Marking, releasing and "Cuts are done" are each one step of Undo. The records are part of the study, wherever that's kept, and a sample with a carved block isn't untouched. An older study has nothing carved, and a file whose records break these rules is refused.
+
 ### The plan's code
 
 A change of distance, order, color or painting can regroup or renumber the blocks. So each plan has a code of eight capitals and digits, such as TJ3RCHM9, and **guides with one code, numbered from 1 to the last, rebuild the design cell for cell.**
@@ -48,7 +60,7 @@ These are proved for every design, distance and order, as claims of `separate` i
 2. Printing every guide in order puts each ink on just the cells where it was painted.
 3. Every guide is reversed from left to right, including its alignment marks.
 4. Each painted ink is on exactly one block, and an unused ink is on none. No block is blank.
-5. No grouping that keeps the distance uses fewer blocks, given that an ink isn't split between blocks.
+5. No grouping that keeps the distance and the carved blocks needs fewer new ones, given that an ink isn't split between blocks.
 6. The blocks are in the order that was chosen, and all of a block's inks count toward its place.
 
 These are proved too:
