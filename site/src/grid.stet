@@ -35,6 +35,16 @@ pub fn covers(area: Area, column: Int, row: Int) -> Bool {
 
 pub fn size_of(area: Area) -> Size { area.count(is_covered => is_covered) }
 
+pub fn is_within(inner: Area, outer: Area) -> Bool {
+  claim result == every cell: Cell { outer[cell] or not inner[cell] }
+
+  for cell in 0..cell_count {
+    if inner[cell] and not outer[cell] { return false }
+  }
+
+  true
+}
+
 pub fn cells_in(area: Area) -> List<Cell> {
   claim every cell in 0..cell_count { result.has(cell) == area[cell] }
 

@@ -3,11 +3,18 @@
 import ./board { Rect }
 import ./design { Ink }
 import ./grid { Area, Cell }
+import ./wood { Letter }
 
 // The raised wood that's brushed with one ink.
 pub data Face { key ink: Size, area: Area }
 
-pub data Guide { faces: List<Face>, marks: List<Rect> }
+// A block that's already carved has a letter, and may have spare wood that's still to be cut away.
+pub data Guide {
+  faces: List<Face>,
+  marks: List<Rect>,
+  letter: Letter? = none,
+  spare: Area = grid.empty_area(),
+}
 
 pub fn Guide.carries(self, ink: Int) -> Bool { @faces.any(face => face.ink == ink) }
 

@@ -1,10 +1,11 @@
 // Turns a design into carving guides, in printing order. The claims of `separate` are the spec's
 // rules.
-import ./design { Ink }
-import ./grouping { Grouping }
+import ./design { Ink, max_inks }
+import ./grouping { Clashes, Grouping }
 import ./guide { Guide, guide_for, is_reversed, print }
 import ./spacing { Distance, are_apart }
 import ./survey { Survey }
+import ./wood { Letter, Wood, is_free, is_sound, spare_wood, wood_of }
 
 pub table Order  | label: Str {
   lightest_first | "Lightest first"
@@ -12,11 +13,20 @@ pub table Order  | label: Str {
   smallest_first | "Smallest area first"
 }
 
-// Whether this way of putting the inks on blocks keeps the distance.
-pub spec fn is_allowed(inks: [Ink], distance: Distance, block_of: [Int], block_count: Int) -> Bool {
+// Whether this way of putting the free inks on new blocks keeps the distance. A carved ink stays
+// where it is, so its number means nothing.
+pub spec fn is_allowed(
+  inks: [Ink],
+  carved: [Wood],
+  distance: Distance,
+  block_of: [Int],
+  block_count: Int,
+) -> Bool {
   block_of.size == inks.size and every later in 0..inks.size {
     0 <= block_of[later] < block_count and every earlier in 0..later {
-      if block_of[later] == block_of[earlier] {
+      if block_of[later] == block_of[earlier]
+          and is_free(carved, later)
+          and is_free(carved, earlier) {
         are_apart(inks[later].area, inks[earlier].area, distance)
       }
     }
@@ -56,13 +66,23 @@ spec fn inked_cells(guide: Guide) -> Int {
   guide.faces.sum(face => face.area.count(is_raised => is_raised))
 }
 
-pub fn separate(survey: Survey, distance: Distance, order: Order) -> List<Guide> {
+pub fn separate(
+  survey: Survey,
+  distance: Distance,
+  order: Order,
+  carved: [Wood] = [],
+) -> List<Guide> {
+  // Every Study's records are sound, and so is having none.
+  spec has_sound_records = is_sound(carved, survey.inks, distance)
+
   // Two inks share a block only if all their cells are at least the distance apart.
-  claim every guide in result {
-    every later in 0..survey.inks.size {
-      every earlier in 0..later {
-        if guide.carries(later) and guide.carries(earlier) {
-          are_apart(survey.inks[later].area, survey.inks[earlier].area, distance)
+  claim if has_sound_records {
+    every guide in result {
+      every later in 0..survey.inks.size {
+        every earlier in 0..later {
+          if guide.carries(later) and guide.carries(earlier) {
+            are_apart(survey.inks[later].area, survey.inks[earlier].area, distance)
+          }
         }
       }
     }
@@ -79,20 +99,44 @@ pub fn separate(survey: Survey, distance: Distance, order: Order) -> List<Guide>
 
   // Nobody carves a block that could have been saved, or one with nothing on it.
   claim every guide in result { not guide.faces.is_empty() }
-  claim every fewer in 0..result.size {
-    every rival: List<Int> { not is_allowed(survey.inks, distance, rival, fewer) }
+  claim every fewer in 0..result.count(guide => guide.letter is none) {
+    every rival: List<Int> { not is_allowed(survey.inks, carved, distance, rival, fewer) }
   }
 
   // The blocks are in the order that was asked for, and all of a block's inks count toward that.
   claim is_in_order(result, survey.inks, order)
 
-  var guides = guides_for(survey.inks, grouping.fewest_blocks(survey.clashes(distance)))
+  fresh = grouping.fewest_blocks(among_free_inks(survey.clashes(distance), carved))
+  var guides = guides_for(survey.inks, around_carved(fresh, carved), carved)
   put_in_order(edit guides, survey.inks, order)
   proof rebuilds(guides, survey.inks)
   guides
 }
 
-fn guides_for(inks: [Ink], chosen: Grouping) -> List<Guide> {
+// A carved ink needs no room on a new block.
+fn among_free_inks(clashes: Clashes, carved: [Wood]) -> Clashes {
+  List.filled_by(clashes.size, one => {
+    List.filled_by(
+      clashes.size,
+      other => clashes[one][other] and is_free(carved, one) and is_free(carved, other),
+    )
+  })
+}
+
+// The first blocks are kept for the letters, and the new ones come after those.
+fn around_carved(fresh: Grouping, carved: [Wood]) -> Grouping {
+  block_of = List.filled_by(fresh.block_of.size, ink => {
+    if wood_of(carved, ink) is some(wood) {
+      Int(wood.letter)
+    } else {
+      max_inks + fresh.block_of[ink]
+    }
+  })
+
+  Grouping { block_of, block_count: max_inks + fresh.block_count }
+}
+
+fn guides_for(inks: [Ink], chosen: Grouping, carved: [Wood]) -> List<Guide> {
   proved require every block in chosen.block_of { 0 <= block < chosen.block_count }
   proved require chosen.block_of.size == inks.size
   claim carries_each_once(result, inks)
@@ -104,8 +148,14 @@ fn guides_for(inks: [Ink], chosen: Grouping) -> List<Guide> {
       guides.count(guide => guide.carries(ink)) == if is_done { 1 } else { 0 }
     }
 
-    guide = guide_for(inks, chosen.block_of, block)
-    if not guide.faces.is_empty() { guides.push(guide) }
+    var guide = guide_for(inks, chosen.block_of, block)
+    if guide.faces.is_empty() { continue }
+    if Letter.of(block) is some(letter) {
+      guide.letter = letter
+      guide.spare = grid.mirrored(spare_wood(carved, inks, letter))
+    }
+
+    guides.push(guide)
   }
 
   guides
@@ -115,7 +165,8 @@ fn put_in_order(edit guides: List<Guide>, inks: [Ink], order: Order) {
   claim is_permutation(guides, old guides)
   claim is_in_order(guides, inks, order)
 
-  guides.sort_by(guide => rank(guide, inks, order))
+  // A tie goes by the list of inks, so that marking a block doesn't move it.
+  guides.sort_by(guide => (rank(guide, inks, order), guide.faces[0].ink))
 }
 
 // The lowest is printed first. A block counts as being as dark as its darkest ink.

@@ -62,3 +62,52 @@ test "any patches print back as they were painted" (
   inks = patches.map(((left, top)) => ink("Patch", "#3366cc", box(left, top, 3, 2)))
   expect print(separate(Survey(inks), distance, order), inks) == inks
 }
+
+fn as_carved(inks: [Ink], letter: Letter, chosen: [Size]) -> List<Wood> {
+  chosen.map(position => Wood { letter, ink: position, area: inks[position].area })
+}
+
+// Each block's letter and inks.
+fn blocks_around(
+  carved: [Wood],
+  inks: [Ink],
+  order: Order = :lightest_first,
+) -> List<(Letter?, List<Size>)> {
+  separate(Survey(inks), 3, order, carved: carved)
+    .map(guide => (guide.letter, guide.faces.map(face => face.ink)))
+}
+
+test "no ink joins a carved block, however far away it is" {
+  inks = three_inks() + [ink("White", "#ffffff", dots([(47, 31)]))]
+  expect blocks_around(as_carved(inks, 1, [0]), inks) == [(none, [2]), (none, [1, 3]), (1, [0])]
+}
+
+test "a carved block is placed by what it prints, and the rest of its wood is spare" {
+  var inks = three_inks()
+  carved = as_carved(inks, 0, [0, 2])
+  expect blocks_around(carved, inks) == [(none, [1]), (0, [0, 2])]
+  inks[0] = inks[0].wiped()
+  expect blocks_around(carved, inks) == [(0, [2]), (none, [1])]
+  expect separate(Survey(inks), 3, :lightest_first, carved: carved).map(guide => guide.spare)
+    == [box(46, 0, 2, 2), dots([])]
+}
+
+// The inks are all alike, so that their blocks tie in each order.
+test "marking blocks one by one changes no grouping or number" (
+  patches: Patches,
+  picks: List<u8>,
+  distance: Distance,
+  order: Order,
+) {
+  inks = patches.map(((left, top)) => ink("Patch", "#3366cc", box(left / 2, top / 2, left % 5, 2)))
+  before = separate(Survey(inks), distance, order)
+  var carved = List<Wood>()
+  for letter, pick in picks[..min(picks.size, before.size)] {
+    unmarked = before.filter(guide => is_free(carved, guide.faces[0].ink))
+    faces = unmarked[Int(pick) % unmarked.size].faces
+    carved.append(as_carved(inks, letter, faces.map(face => face.ink)))
+    after = separate(Survey(inks), distance, order, carved: carved)
+    expect after.map(guide => guide.faces) == before.map(guide => guide.faces)
+    expect after.count(guide => guide.letter is not none) == letter + 1
+  }
+}
