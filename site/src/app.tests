@@ -3,7 +3,8 @@ import ./bench { drawn, four_inks, open_with, paint }
 import ./design { Design }
 import ./samples
 import ./sketches { box, ink }
-import ./study_file { Study }
+import ./study { Study }
+import ./study_file
 
 with test_tabs
 
@@ -31,7 +32,7 @@ test "a saved study that can't be read is set aside, and not overwritten" {
 
 test "a study that an earlier version saved is opened, and doesn't undo later work" {
   tab = open_blank_tab()
-  saved = study_file.write(Study { design: Design { title: "Trial", inks: four_inks() } })
+  saved = study_file.write(Study(Design { title: "Trial", inks: four_inks() }))
   tab.store(:local, "woodblock-study", saved)
   tab.visit("/")
   expect tab.is_visible("4 inks on 3 blocks")

@@ -2,8 +2,9 @@
 import test_tabs { BrowserTab, css, open_blank_tab }
 import ./design { Design, Inks }
 import ./sketches { box, ink }
-import ./study_file { Study }
+import ./study { Study }
 import ./tracing { trace_picture }
+import ./study_file
 
 // Yellow and Cyan overlap in columns 4 and 5. Black is 4 cells from Cyan, and 8 from Yellow. Gray
 // touches the bottom of Yellow, and is 2 cells from Cyan and 12 from Black.
@@ -32,9 +33,7 @@ pub fn stacked_inks() -> Inks {
 // The study goes where earlier versions kept it, since only an open page can reach `:unsent`.
 pub fn open_with(inks: Inks, browser: Str = "tab") -> BrowserTab {
   tab = open_blank_tab(browser: browser)
-  tab.store(:local, "woodblock-study", study_file.write(Study {
-    design: Design { title: "Trial", inks },
-  }))
+  tab.store(:local, "woodblock-study", study_file.write(Study(Design { title: "Trial", inks })))
 
   tab.visit("/")
   tab

@@ -2,7 +2,8 @@
 // a reload or a change in another tab clears it.
 import storage
 import ./samples
-import ./study_file { SavedStudy, Study }
+import ./study { Study }
+import ./study_file { SavedStudy, to_saved }
 
 pub const capacity = 12
 
@@ -13,7 +14,7 @@ pub live studies = @slot.value.filter_map(saved => saved.study())
 // An untouched sample can be opened again anyway, and would only push someone's own work out.
 pub fn put_away(study: Study) {
   if study.design == samples.blank() or samples.all().has(study.design) { return }
-  saved = study.saved()
+  saved = to_saved(study)
   @slot.change(it => it = with_newest(it, saved))
 }
 

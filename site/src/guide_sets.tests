@@ -9,10 +9,11 @@ import ./plan { plan_of }
 import ./separation { Order, separate }
 import ./sketches { dots, ink }
 import ./spacing { Distance }
-import ./study_file { Study }
+import ./study { Study }
 import ./survey { Survey }
 import ./svg_files { guide_svg }
 import ./tracing { Drawing, drawings_in }
+import ./study_file
 
 data Download { name: Text, drawing: Drawing }
 
@@ -97,11 +98,12 @@ type Edits = List<Edit> where 1 <= it.size <= 4
 
 fn spot_area(spot: Spot) -> Area { dots([(spot % 3 * 5, spot / 3 * 31)]) }
 
-fn edited(take study: Study, step: Edit) -> Study {
+fn edited(study: Study, step: Edit) -> Study {
   var inks: List<Ink> = study.design.inks
+  var order = study.order, distance = study.distance
   match step {
-    :order(order) => study.order = order
-    :distance(distance) => study.distance = distance
+    :order(chosen) => order = chosen
+    :distance(chosen) => distance = chosen
     :recolor(slot, pigment) => inks[slot].pigment = pigment
     :rename(slot) => inks[slot].name.add(" too")
     :toggle(slot, spot) => {
@@ -117,7 +119,7 @@ fn edited(take study: Study, step: Edit) -> Study {
     :add_unused => inks.insert(0, ink("Unused", "#123456", dots([])))
   }
 
-  Study { ..study, design: Design { title: "{study.design.title}'", inks } }
+  Study(Design { title: "{study.design.title}'", inks }, distance: distance, order: order)
 }
 
 // A study as it began, and after each edit.
@@ -127,7 +129,7 @@ fn versions(spots: (Spot, Spot, Spot), edits: [Edit]) -> List<Study> {
     ink("Red", "#ff0000", spot_area(spots.1)),
     ink("Blue", "#0000ff", spot_area(spots.2)),
   ]
-  var studies: List<Study> = [Study { design: Design { title: "Trial", inks } }]
+  var studies: List<Study> = [Study(Design { title: "Trial", inks })]
   for i, step in edits { studies.push(edited(studies[i], step)) }
 
   studies

@@ -4,7 +4,7 @@ import ./design { Design, picture_of }
 import ./grid { cell_mm }
 import ./guide { print }
 import ./plan { Plan }
-import ./study_file { Study }
+import ./study { Study }
 import ./svg_files { guide_svg, picture_svg }
 
 const style: Html = embed "schedule_style.html"

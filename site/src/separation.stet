@@ -6,6 +6,7 @@ import ./guide { Guide, guide_for, is_reversed, print }
 import ./spacing { Distance, are_apart }
 import ./survey { Survey }
 import ./wood { Letter, Wood, is_free, is_sound, spare_wood, wood_of }
+import ./grid
 
 pub table Order  | label: Str {
   lightest_first | "Lightest first"

@@ -11,7 +11,8 @@ import ./shapes
 import ./sheet { Sheet }
 import ./shield
 import ./studio
-import ./study_file { Study }
+import ./study { Study }
+import ./study_file
 
 // A study with every ink takes about 26 KB, so there's no need to read a file that's this large.
 const max_file_bytes = 1_000_000
@@ -73,7 +74,7 @@ pub view StudiesDialog(on.close) {
       </uploads.FileButton>
     </div>
     if @problem is some(problem) { <p class="alert danger" role="alert">{problem}</p> }
-    <Gallery on.choose={open(Study { design: value })}/>
+    <Gallery on.choose={open(Study(value))}/>
     <Replaced on.choose={open(value)}/>
   </dialog.Dialog>
 }

@@ -1,6 +1,7 @@
 import test_tabs { BrowserTab, css, open_tab, role }
 import ./bench { blocks, four_inks, open_with, stacked_inks }
 import ./design { Design }
+import ./study_file
 
 with test_tabs
 
@@ -81,7 +82,7 @@ fn choose(tab: BrowserTab, label: Str) {
 }
 
 fn open_from_file(tab: BrowserTab, title: Str) {
-  file = study_file.write(Study { design: Design { title, inks: stacked_inks() } })
+  file = study_file.write(Study(Design { title, inks: stacked_inks() }))
   tab.click("Studies")
   tab.add_file("{title}.json", "application/json", file.bytes)
   tab.type(css("input[type=file]"), "{title}.json")
@@ -138,7 +139,7 @@ test "a double click on the blank sheet doesn't paint on it" {
 test "a study whose file gave it a very long title can still be downloaded" {
   set_time_limit(120s)
   tab = open_with(four_inks())
-  file = study_file.write(Study { design: Design { title: "富".repeat(100), inks: four_inks() } })
+  file = study_file.write(Study(Design { title: "富".repeat(100), inks: four_inks() }))
   tab.click("Studies")
   tab.add_file("long.json", "application/json", file.bytes)
   tab.type(css("input[type=file]"), "long.json")

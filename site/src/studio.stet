@@ -3,15 +3,18 @@
 import json
 import storage
 import extra/undo
-import ./design { Ink, Inks }
+import widgets/toasts
+import ./design { Ink }
 import ./drawer
 import ./guide { print }
 import ./plan { plan_of }
 import ./samples
 import ./separation { Order, separate }
 import ./spacing { Distance }
-import ./study_file { SavedStudy, Study }
+import ./study { NothingToPrint, Study }
+import ./study_file { SavedStudy, to_saved }
 import ./survey { Survey }
+import ./wood
 
 // A control that makes many small changes in a row, which Undo takes back together.
 pub type Control = title | distance | name(ink: Size) | pigment(ink: Size) | strength(ink: Size)
@@ -21,7 +24,7 @@ const pause = 1s
 
 // Earlier versions of the page kept the study here. It's shown until the first change is saved.
 live former_slot =
-  storage.slot("woodblock-study", Study { design: samples.fuji() }.saved(), from_text: read_saved)
+  storage.slot("woodblock-study", to_saved(Study(samples.fuji())), from_text: read_saved)
 
 // `:unsent` is the area that outlasts a browser that's killed.
 live slot = storage.slot(
@@ -44,7 +47,7 @@ pub live study = @slot.value.study() else panic("only a readable study gets into
 pub live is_unreadable = @slot.is_unreadable or (@slot.found is none and @former_slot.is_unreadable)
 pub live inks = @study.design.inks
 pub live gaps = Survey(@inks)
-pub live guides = separate(@gaps, @study.distance, @study.order)
+pub live guides = separate(@gaps, @study.distance, @study.order, carved: @study.carved)
 pub live plan = plan_of(@guides)
 
 // The clean sheet, and then the sheet after each impression. They're printed from the guides.
@@ -76,7 +79,7 @@ fn note_change(control: Control?) {
 }
 
 fn save(next: Study, control: Control? = none) {
-  @slot.set(next.saved())
+  @slot.set(to_saved(next))
   note_change(control)
 }
 
@@ -99,38 +102,30 @@ pub fn go_forward() {
 
 pub fn select(position: Size) { @chosen_ink = position }
 
-pub fn set_distance(distance: Distance) { change(Study { ..@study, distance }, :distance) }
+pub fn set_distance(distance: Distance) { change(@study.with_distance(distance), :distance) }
 
-pub fn set_order(order: Order) { change(Study { ..@study, order }) }
+pub fn set_order(order: Order) { change(@study.with_order(order)) }
 
-fn set_inks(next: Inks, control: Control? = none) {
-  var changed = copy @study
-  changed.design.inks = next
+pub fn set_ink(position: Size, next: Ink, control: Control? = none) {
+  changed = @study.with_ink(position, next) catch refusal { return explain(refusal) }
   change(changed, control)
 }
 
-pub fn set_ink(position: Size, next: Ink, control: Control? = none) {
-  var changed = @inks
-  changed[position] = next
-  set_inks(changed, control)
-}
-
 pub fn add_ink(added: Ink) {
-  more = Inks.of(@inks + [added]) else return
-  set_inks(more)
-  select(more.size - 1)
+  change(@study.with_new_ink(added) else return)
+  select(@inks.size - 1)
 }
 
 pub fn remove_ink(position: Size) {
-  fewer = Inks.of(@inks[..position] + @inks[position + 1..]) else return
-  set_inks(fewer)
+  fewer = @study.without_ink(position) catch refusal { return explain(refusal) }
+  change(fewer else return)
 }
 
-pub fn set_title(title: Str) {
-  var changed = copy @study
-  changed.design.title = title
-  change(changed, :title)
+fn explain(refusal: NothingToPrint) {
+  toasts.show("That would leave {wood.label(refusal.letter)} with nothing to print. Release the block first, in Carve.")
 }
+
+pub fn set_title(title: Str) { change(@study.with_title(title), :title) }
 
 pub fn open(other: Study) {
   if other != @study { drawer.put_away(@study) }

@@ -6,9 +6,7 @@ import ./design { Design, Ink, Inks }
 import ./grid { Area, column_of, columns, row_of }
 import ./separation { Order }
 import ./spacing { Distance }
-
-// A design, with the workshop's choices about how to print it.
-pub data Study { design: Design, distance: Distance = 3, order: Order = :lightest_first }
+import ./study { Study }
 
 type SavedRow = Text where it.size == columns and it.bytes.all(cell => cell is '#' | '.')
 type SavedRows = List<SavedRow> where it.size == grid.rows
@@ -16,12 +14,12 @@ type SavedRows = List<SavedRow> where it.size == grid.rows
 data SavedInk is Json { name: Text, pigment: Text, strength: Strength, rows: SavedRows }
 pub data SavedStudy is Json { title: Text, distance: Distance, order: Text, inks: List<SavedInk> }
 
-pub fn Study.saved(self) -> SavedStudy {
+pub fn to_saved(study: Study) -> SavedStudy {
   SavedStudy {
-    title: @design.title,
-    distance: @distance,
-    order: @order.name,
-    inks: @design.inks.map(save_ink),
+    title: study.design.title,
+    distance: study.distance,
+    order: study.order.name,
+    inks: study.design.inks.map(save_ink),
   }
 }
 
@@ -29,14 +27,11 @@ pub fn Study.saved(self) -> SavedStudy {
 pub fn SavedStudy.study(self) -> Study? {
   var inks = List<Ink>()
   for ink in @inks { inks.push(try load_ink(ink)) }
-  Study {
-    design: Design { title: @title, inks: try Inks.of(inks) },
-    distance: @distance,
-    order: try Order.from_name(@order),
-  }
+  design = Design { title: @title, inks: try Inks.of(inks) }
+  Study(design, distance: @distance, order: try Order.from_name(@order))
 }
 
-pub fn write(study: Study) -> Text { json.pretty(json.encode(study.saved())) }
+pub fn write(study: Study) -> Text { json.pretty(json.encode(to_saved(study))) }
 
 pub fn parse(text: Str) -> Study? { (try json.try_decode<SavedStudy>(text)).study() }
 

@@ -2,7 +2,7 @@ import ./samples
 import ./sketches { Doodle, inks_of }
 
 test "a study reads back as it was written" {
-  study = Study { design: samples.all()[each(0..3)], distance: 7, order: :smallest_first }
+  study = Study(samples.all()[each(0..3)], distance: 7, order: :smallest_first)
   expect parse(write(study)) == study
 }
 
@@ -13,7 +13,7 @@ test "so does any design, whatever it's called" (
   order: Order,
 ) {
   inks = inks_of(doodle).map(ink => Ink { ..ink, name: name + ink.name })
-  study = Study { design: Design { title: name, inks }, distance, order }
+  study = Study(Design { title: name, inks }, distance: distance, order: order)
   expect parse(write(study)) == study
 }
 
@@ -26,14 +26,14 @@ test "a damaged file is refused whole" {
     (`["...`, `["..`),
     (`["...`, `["..x`),
   )
-  text = json.encode(Study { design: samples.blank() }.saved())
+  text = json.encode(to_saved(Study(samples.blank())))
   expect parse(text) is not none
   expect parse(text.replace(good, bad)) is none
 }
 
 test "a file has from 1 to 12 inks" {
   (count, is_valid) = each((0, false), (1, true), (12, true), (13, false))
-  saved = Study { design: samples.blank() }.saved()
+  saved = to_saved(Study(samples.blank()))
   text = json.encode(SavedStudy { ..saved, inks: List.filled(count, saved.inks[0]) })
   expect (parse(text) is not none) == is_valid
 }

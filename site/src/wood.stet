@@ -1,7 +1,7 @@
 // The record of what has been carved. Wood can be cut away, but never put back.
 import ./design { Ink, max_inks }
 import ./grid { Area, Cell }
-import ./spacing { Distance, are_apart }
+import ./spacing { Distance, are_apart, leaves_room, max_distance, narrowest_gap }
 
 // What's written on a carved block, where 0 is A. Each block prints an ink, so 12 are enough.
 pub type Letter = Int where 0 <= it < max_inks
@@ -11,6 +11,20 @@ pub type Letter = Int where 0 <= it < max_inks
 pub data Wood { letter: Letter, ink: Size?, area: Area }
 
 pub fn letter_name(letter: Letter) -> Text { "{Char(u8(65 + letter))}" }
+
+pub fn label(letter: Letter) -> Text { "Carved {letter_name(letter)}" }
+
+// The first letter that no block has.
+pub fn next_letter(carved: [Wood]) -> Letter {
+  claim every wood in carved { wood.letter != result }
+  claim every earlier in 0..result { any wood in carved { wood.letter == earlier } }
+
+  for letter in 0..max_inks {
+    if carved.all(wood => wood.letter != letter) { return letter }
+  }
+
+  panic("there are more blocks than inks")
+}
 
 // It's none if the ink is free.
 pub fn wood_of(carved: [Wood], ink: Size) -> Wood? { carved.first_where(wood => wood.ink == ink) }
@@ -25,6 +39,12 @@ pub fn Wood.prints(self, inks: [Ink]) -> Bool {
   @ink is some(position) and position < inks.size and inks[position].is_used()
 }
 
+// What's left of it once the spare wood has been cut away.
+pub fn Wood.trimmed(self, inks: [Ink]) -> Wood? {
+  ink = inks[try @ink]
+  if ink.is_used() { Wood { ..self, area: ink.area } } else { none }
+}
+
 // The wood on this block that no longer prints.
 pub fn spare_wood(carved: [Wood], inks: [Ink], letter: Letter) -> Area {
   claim every cell: Cell { result[cell] == is_spare(carved, inks, letter, cell) }
@@ -35,6 +55,44 @@ pub fn spare_wood(carved: [Wood], inks: [Ink], letter: Letter) -> Area {
 
 pub spec fn is_spare(carved: [Wood], inks: [Ink], letter: Letter, cell: Cell) -> Bool {
   any wood in carved { wood.letter == letter and wood.area[cell] and not wood.is_painted(inks, cell) }
+}
+
+// A block that has nothing to print, if there is one.
+pub fn blank_block(carved: [Wood], inks: [Ink]) -> Letter? {
+  claim (result is none) == has_no_blank_block(carved, inks)
+
+  for wood in carved {
+    if not carved.any(other => other.letter == wood.letter and other.prints(inks)) { return wood.letter }
+  }
+
+  none
+}
+
+// The narrowest gap between two inks' wood on one block, in whole cells, up to the slider's end.
+pub fn greatest_distance(carved: [Wood]) -> Int {
+  claim 0 <= result <= max_distance
+  claim every distance: Distance { (distance <= result) == keeps_distance(carved, distance) }
+
+  var greatest = max_distance
+  for later, wood in carved {
+    for other in carved[..later] {
+      if wood.letter == other.letter { greatest = min(greatest, room_between(wood.area, other.area)) }
+    }
+  }
+
+  greatest
+}
+
+fn room_between(one: Area, other: Area) -> Int {
+  claim 0 <= result <= max_distance
+  claim every distance: Distance { (distance <= result) == are_apart(one, other, distance) }
+
+  gap = narrowest_gap(one, other)
+  for distance in 1..=max_distance {
+    if not leaves_room(gap, distance) { return distance - 1 }
+  }
+
+  max_distance
 }
 
 // All the rules that the records have to keep.
