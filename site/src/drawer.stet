@@ -13,7 +13,8 @@ pub live studies = @slot.value.filter_map(saved => saved.study())
 
 // An untouched sample can be opened again anyway, and would only push someone's own work out.
 pub fn put_away(study: Study) {
-  if study.design == samples.blank() or samples.all().has(study.design) { return }
+  is_sample = study.design == samples.blank() or samples.all().has(study.design)
+  if is_sample and study.carved.is_empty() { return }
   saved = to_saved(study)
   @slot.change(it => it = with_newest(it, saved))
 }

@@ -22,6 +22,13 @@ pub fn Study.new(design: Design, distance: Distance = 3, order: Order = :lightes
   Study { design, distance, order, carved: [] }
 }
 
+// It's none if these records break a rule.
+pub fn Study.with_records(self, carved: List<Wood>) -> Study? {
+  claim (result is not none) == is_sound(carved, @design.inks, @distance)
+
+  if wood.can_be_kept(carved, @design.inks, @distance) { Study { ..self, carved } } else { none }
+}
+
 // Records the block that's in this place in the printing order, unless it's carved already.
 pub fn Study.marked(self, block: Size) -> Study {
   inks = @design.inks

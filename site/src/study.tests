@@ -1,5 +1,6 @@
 import ./guide { Guide, print }
 import ./sketches { dots, ink }
+import ./study_file
 
 // The model has one row of eight spots, two columns apart, so that inks often meet.
 type Spot = Int where 0 <= it < 8
@@ -129,6 +130,7 @@ fn take_step(edit model: Model, study: Study, step: Step, new_name: Str) -> Stud
 
 fn expect_alike(model: Model, study: Study) {
   (inks, guides) = (study.design.inks, guides_of(study))
+  expect study_file.parse(study_file.write(study)) == study
   expect model.is_possible() and study.distance == model.distance
   expect inks.size == model.painted.size and print(guides, inks) == inks
   for each_ink in inks {

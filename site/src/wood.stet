@@ -12,6 +12,11 @@ pub data Wood { letter: Letter, ink: Size?, area: Area }
 
 pub fn letter_name(letter: Letter) -> Text { "{Char(u8(65 + letter))}" }
 
+pub fn letter_named(name: Str) -> Letter? {
+  [symbol] = name.bytes else return none
+  Letter.of(Int(symbol) - 65)
+}
+
 pub fn label(letter: Letter) -> Text { "Carved {letter_name(letter)}" }
 
 // The first letter that no block has.
@@ -93,6 +98,20 @@ fn room_between(one: Area, other: Area) -> Int {
   }
 
   max_distance
+}
+
+// Checks records that come from outside.
+pub fn can_be_kept(carved: [Wood], inks: [Ink], distance: Distance) -> Bool {
+  claim result == is_sound(carved, inks, distance)
+
+  for i, wood in carved {
+    if not wood.area.has(true) { return false }
+    position = wood.ink else continue
+    if position >= inks.size or not is_free(carved[..i], position) { return false }
+    if not grid.is_within(inks[position].area, wood.area) { return false }
+  }
+
+  blank_block(carved, inks) is none and distance <= greatest_distance(carved)
 }
 
 // All the rules that the records have to keep.
