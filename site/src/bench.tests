@@ -1,7 +1,7 @@
 // What the page tests share.
-import test_tabs { BrowserTab, css, open_blank_tab }
+import test_tabs { BrowserTab, css, open_blank_tab, wait }
 import ./design { Design, Inks }
-import ./sketches { box, ink }
+import ./sketches { box, dots, ink }
 import ./study { Study }
 import ./tracing { trace_picture }
 import ./study_file
@@ -28,6 +28,11 @@ pub fn stacked_inks() -> Inks {
     ink("Red", "#ff0000", box(0, 0, 2, 1)),
     ink("Blue", "#0000ff", box(47, 30, 1, 2)),
   ]
+}
+
+// They have three cells between them, so they only just share a block.
+pub fn red_and_blue() -> Inks {
+  [ink("Red", "#ff0000", dots([(0, 0), (1, 0)])), ink("Blue", "#0000ff", dots([(5, 0)]))]
 }
 
 // The study goes where earlier versions kept it, since only an open page can reach `:unsent`.
@@ -67,6 +72,22 @@ pub fn opaque(fill: Str) -> Text {
 }
 
 pub fn blocks(tab: BrowserTab) -> List<Text> { tab.texts(css(".blocks li")) }
+
+// Shows the guide of the block with this number, and presses one of its buttons.
+pub fn press_for_block(tab: BrowserTab, number: Int, button: Str) {
+  tab.click("Carve")
+  tab.click(css(".choices button:nth-child({number})"))
+  tab.click(button)
+  wait(500ms)  // Until then, a press on that spot is taken for half of a double click.
+}
+
+pub fn mark(tab: BrowserTab, number: Int) { press_for_block(tab, number, "Mark as carved") }
+
+pub fn remove_ink(tab: BrowserTab, name: Str) {
+  tab.click("Paint")
+  tab.click("Paint with {name}")
+  tab.click("Remove this ink")
+}
 
 // The code that the panel of blocks shows.
 pub fn code_on_screen(tab: BrowserTab) -> Text {

@@ -13,5 +13,6 @@
 
 .ink-names { display: flex; flex-wrap: wrap; gap: 0 0.75em; font-size: 0.8125rem; }
 .ink-names > span { display: flex; align-items: center; gap: 0.4em; overflow-wrap: anywhere; }
+.carved { padding: 0 0.4em; border: 0; border-radius: 3px; background: #e2c49d; color: #3b2614; font-size: 0.75rem; white-space: nowrap; }
 
 .numeral { flex: none; width: 1.5rem; font: bold 1.3rem var(--font-heading); text-align: center; }

@@ -3,6 +3,7 @@ import ./guide { Guide }
 import ./shapes
 import ./sheet { Swatch }
 import ./studio
+import ./wood { Letter }
 
 // A carved block with its inks brushed on. Its children are drawn on the bare wood.
 pub view Block(guide: Guide, children: view(), ...svg) {
@@ -22,6 +23,7 @@ pub view Block(guide: Guide, children: view(), ...svg) {
 
 pub view InkNames(guide: Guide) {
   <span class="ink-names">
+    if guide.letter is some(letter) { <CarvedBadge letter={letter}/> }
     for face in guide.faces {
       ink = studio.inks[face.ink]
       <span><Swatch color={ink.tint()}/>{ink.label()}</span>
@@ -29,12 +31,16 @@ pub view InkNames(guide: Guide) {
   </span>
 }
 
+pub view CarvedBadge(letter: Letter) {
+  <b class="carved">{wood.label(letter)}</b>
+}
+
 // A button for each block, in printing order.
 pub view BlockChoices(chosen: Size?, on.choose: Size) {
   for i, guide in studio.guides key i {
     <button
       class="plain"
-      aria-label="Block {i + 1}"
+      aria-label={guide.label(i)}
       aria-pressed={chosen == i}
       on.click={on.choose(i)}
     >

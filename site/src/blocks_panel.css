@@ -1,5 +1,6 @@
 hgroup h2 { font-size: 1.6rem; }
 hgroup p { font-size: 0.8125rem; }
+hgroup .progress { color: inherit; font-weight: bold; }
 .plan { display: grid; }
 
 .distance { display: grid; gap: 0.25rem; }

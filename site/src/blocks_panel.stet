@@ -9,6 +9,7 @@ import ./studio
 pub view BlocksPanel() {
   live used = studio.inks.count(ink => ink.is_used())
   live blocks = studio.guides.size
+  live carved = studio.guides.count(guide => guide.letter is not none)
 
   <aside class="panel" aria-label="Blocks">
     <hgroup role="status">
@@ -17,13 +18,26 @@ pub view BlocksPanel() {
         <p>"Paint something, and it's sorted onto blocks here."</p>
       } else {
         <h2>"{@used.with_noun("ink", "inks")} on {@blocks.with_noun("block", "blocks")}"</h2>
-        <p>{saving(@used, @blocks)}</p>
+        <p class="progress">"{@carved} carved, {@blocks - @carved} left to carve"</p>
+        <p>
+          if @carved == 0 {
+            {saving(@used, @blocks)}
+          } else {
+            {saving_around_carved(@used, @blocks)}
+          }
+        </p>
       }
     </hgroup>
     if studio.plan is some(plan) {
       <p class="plan">
         <b>"Plan {plan.code}"</b>
-        <small>"Carve only from guides that all have this code."</small>
+        <small>
+          if @carved == 0 {
+            "Carve only from guides that all have this code."
+          } else {
+            "Make new cuts only from guides with this code. A carved block is still good, whatever code it was cut from."
+          }
+        </small>
       </p>
     }
     <DistanceField/>
@@ -52,11 +66,22 @@ fn saving(inks: Int, blocks: Int) -> Text {
   "Sharing saves {(inks - blocks).with_noun("block", "blocks")}, and no grouping saves more."
 }
 
+// Inks that are far enough apart may now be kept from sharing, so this claims less.
+fn saving_around_carved(inks: Int, blocks: Int) -> Text {
+  if inks == blocks {
+    return "No two inks can share, as long as the carved blocks are kept."
+  }
+
+  "Sharing saves {(inks - blocks).with_noun("block", "blocks")}, and no grouping that keeps the carved blocks saves more."
+}
+
 // A slider, under a bar for each of its steps that shows how many blocks it would take.
 view DistanceField() {
   live distance = studio.study.distance
-  live counts =
-    List.filled_by(max_distance, i => separate(studio.gaps, i + 1, :lightest_first).size)
+  live counts = List.filled_by(
+    max_distance,
+    i => separate(studio.gaps, i + 1, :lightest_first, carved: studio.carved).size,
+  )
 
   <div class="distance">
     <div class="spread">

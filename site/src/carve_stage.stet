@@ -4,11 +4,13 @@ import ./board
 import ./design { picture_of }
 import ./downloads
 import ./grid { cell_count, cell_mm }
-import ./guide { print }
+import ./guide { Guide, print }
 import ./shapes
 import ./sheet { Sheet }
+import ./shield
 import ./stages
 import ./studio
+import ./wood
 
 pub view CarveStage() {
   var shows_brushes = true
@@ -70,5 +72,30 @@ pub view CarveStage() {
       "Leave {@guide.raised_cells().with_commas()} of {cell_count.with_commas()} cells standing. "
       "Both downloads are full size: {board.width} × {board.height} mm, or four pages of A4 or US Letter to a block."
     </p>
+    <Record block={@shown} guide={@guide}/>
   </div>
+}
+
+// Whether the block on show has been carved, and the buttons that change that.
+view Record(block: Size, guide: Guide) {
+  fn toggle() {
+    if guide.letter is some(letter) { studio.release(letter) } else { studio.mark(block) }
+    shield.raise()
+  }
+
+  <section class="panel record" aria-label="Carving">
+    <div class="spread">
+      <h2>{guide.label(block)}</h2>
+      <button on.click={toggle()}>
+        if guide.letter is none { "Mark as carved" } else { "Release" }
+      </button>
+    </div>
+    <small>
+      if guide.letter is some(letter) {
+        "Write {wood.letter_name(letter)} on the wood, since its number can change. Releasing it forgets its wood, and sorts its inks afresh."
+      } else {
+        "Once it's carved, mark it. It then keeps its inks, and the other blocks are planned around it."
+      }
+    </small>
+  </section>
 }

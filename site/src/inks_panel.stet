@@ -1,6 +1,7 @@
 // The list of inks, and the fields that change the one in hand.
 import icons { Icon }
 import widgets/menus
+import ./block { CarvedBadge }
 import ./color { Color, Strength }
 import ./design { Ink, max_inks }
 import ./pigments { Pigment }
@@ -21,14 +22,24 @@ pub view InksPanel() {
         >
           <Swatch color={ink.tint()}/>
           <span class="name">{ink.label()}</span>
-          <small>
-            if studio.block_of(position) is some(block) { "Block {block + 1}" } else { "unused" }
-          </small>
+          <Whereabouts block={studio.block_of(position)}/>
         </button>
       }
     </div>
     <InkFields key={studio.selected}/>
   </section>
+}
+
+view Whereabouts(block: Size?) {
+  if block is some(number) {
+    letter = studio.guides[number].letter
+    <small class.lettered={letter is not none}>
+      <span>"Block {number + 1}"</span>
+      if letter is some(written) { <CarvedBadge letter={written}/> }
+    </small>
+  } else {
+    <small>"unused"</small>
+  }
 }
 
 view AddInk() {

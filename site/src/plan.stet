@@ -26,7 +26,7 @@ pub fn plan_of(guides: [Guide]) -> Plan? {
 pub fn Plan.heading(self, block: Size) -> Text {
   require block < @guides.size
 
-  "Block {block + 1} of {@guides.size} · Plan {@code}"
+  "Block {block + 1} of {@guides.size}{@guides[block].letter_suffix()} · Plan {@code}"
 }
 
 fn code_of(described: Str) -> Code {

@@ -34,7 +34,7 @@ fn step(plan: Plan, block: Size, design: Design) -> Html {
   printed = picture_svg(picture_of(print(guides[..block + 1], inks)))
   """
     <section>
-    <h2>Block {block + 1}: {recipe.join(", ")}</h2>
+    <h2>{guides[block].label(block)}: {recipe.join(", ")}</h2>
     <figure>{carving}<figcaption>Carving guide, reversed</figcaption></figure>
     <figure>{printed}<figcaption>After impression {block + 1}</figcaption></figure>
     </section>

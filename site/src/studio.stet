@@ -14,7 +14,7 @@ import ./spacing { Distance }
 import ./study { NothingToPrint, Study }
 import ./study_file { SavedStudy, to_saved }
 import ./survey { Survey }
-import ./wood
+import ./wood { Letter, wood_of }
 
 // A control that makes many small changes in a row, which Undo takes back together.
 pub type Control = title | distance | name(ink: Size) | pigment(ink: Size) | strength(ink: Size)
@@ -46,8 +46,9 @@ pub var revision = 0
 pub live study = @slot.value.study() else panic("only a readable study gets into the slot")
 pub live is_unreadable = @slot.is_unreadable or (@slot.found is none and @former_slot.is_unreadable)
 pub live inks = @study.design.inks
+pub live carved = @study.carved
 pub live gaps = Survey(@inks)
-pub live guides = separate(@gaps, @study.distance, @study.order, carved: @study.carved)
+pub live guides = separate(@gaps, @study.distance, @study.order, carved: @carved)
 pub live plan = plan_of(@guides)
 
 // The clean sheet, and then the sheet after each impression. They're printed from the guides.
@@ -58,8 +59,18 @@ pub live impressions =
 pub live selected = min(@chosen_ink, @inks.size - 1)
 pub live ink = @inks[@selected]
 
-// An unused ink is on no block.
-pub fn block_of(position: Size) -> Size? { @guides.find_where(guide => guide.carries(position)) }
+// An unused ink is on no block, unless it still has wood on a carved one.
+pub fn block_of(position: Size) -> Size? {
+  own = wood_of(@carved, position) else return @guides.find_where(guide => guide.carries(position))
+  block_with(own.letter)
+}
+
+fn block_with(letter: Letter) -> Size {
+  @guides.find_where(guide => guide.letter == letter) else panic("a carved block is in the plan")
+}
+
+// How a sentence names a carved block.
+pub fn block_name(letter: Letter) -> Text { "block {block_with(letter) + 1} ({wood.label(letter)})" }
 
 fn read_saved(text: Str) -> SavedStudy? {
   saved = try json.try_decode<SavedStudy>(text)
@@ -106,6 +117,10 @@ pub fn set_distance(distance: Distance) { change(@study.with_distance(distance),
 
 pub fn set_order(order: Order) { change(@study.with_order(order)) }
 
+pub fn mark(block: Size) { change(@study.marked(block)) }
+
+pub fn release(letter: Letter) { change(@study.released(letter)) }
+
 pub fn set_ink(position: Size, next: Ink, control: Control? = none) {
   changed = @study.with_ink(position, next) catch refusal { return explain(refusal) }
   change(changed, control)
@@ -122,7 +137,7 @@ pub fn remove_ink(position: Size) {
 }
 
 fn explain(refusal: NothingToPrint) {
-  toasts.show("That would leave {wood.label(refusal.letter)} with nothing to print. Release the block first, in Carve.")
+  toasts.show("That would leave {block_name(refusal.letter)} with nothing to print. Release the block first, in Carve.")
 }
 
 pub fn set_title(title: Str) { change(@study.with_title(title), :title) }

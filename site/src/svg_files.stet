@@ -35,7 +35,8 @@ pub fn guide_svg(plan: Plan, block: Size, design: Design) -> Html {
   )
 
   // The title comes last on its line, so that no letters can push it over the code.
-  parts.push(caption(design.short_label(), baseline: 7, left: 168))
+  title_left = if guide.letter is none { 168 } else { 194 }
+  parts.push(caption(design.short_label(), baseline: 7, left: title_left))
   names = guide.faces.map(face => inks[face.ink].label())
   for line, three in names.chunks(3) {
     parts.push(caption(three.join(", "), baseline: 12 + 5 * line))
