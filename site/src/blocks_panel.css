@@ -5,6 +5,7 @@ hgroup .progress { color: inherit; font-weight: bold; }
 
 .distance { display: grid; gap: 0.25rem; }
 .distance input { width: 100%; margin: 0; }
+.limit { color: inherit; }
 .bars { display: flex; align-items: end; gap: 2px; height: 50px; }
 
 .bars button {
@@ -20,6 +21,7 @@ hgroup .progress { color: inherit; font-weight: bold; }
   font-size: 0.7rem;
 }
 
+.bars button:disabled { height: 17px; background: none; }
 .bars [aria-pressed="true"] { background: var(--primary); color: var(--primary-foreground); }
 
 .blocks {

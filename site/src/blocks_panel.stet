@@ -2,9 +2,10 @@
 import ./block { Block, InkNames }
 import ./grid { cell_mm }
 import ./separation { separate }
-import ./spacing { max_distance }
+import ./spacing { Distance, max_distance }
 import ./stages
 import ./studio
+import ./wood { blocks_in_the_way, greatest_distance }
 
 pub view BlocksPanel() {
   live used = studio.inks.count(ink => ink.is_used())
@@ -78,10 +79,10 @@ fn saving_around_carved(inks: Int, blocks: Int) -> Text {
 // A slider, under a bar for each of its steps that shows how many blocks it would take.
 view DistanceField() {
   live distance = studio.study.distance
-  live counts = List.filled_by(
-    max_distance,
-    i => separate(studio.gaps, i + 1, :lightest_first, carved: studio.carved).size,
-  )
+  live greatest = greatest_distance(studio.carved)
+  live counts = List.filled_by(@greatest, i => {
+    separate(studio.gaps, i + 1, :lightest_first, carved: studio.carved).size
+  })
 
   <div class="distance">
     <div class="spread">
@@ -103,6 +104,11 @@ view DistanceField() {
           "{count}"
         </button>
       }
+      for beyond in @greatest + 1..=max_distance {
+        <button class="plain" disabled aria-label="A distance of {beyond} is unavailable">
+          "×"
+        </button>
+      }
     </div>
     <input
       id="distance"
@@ -115,5 +121,11 @@ view DistanceField() {
     <small>
       "The bare wood to keep between inks on one block. Each bar counts the blocks it would take."
     </small>
+    if Distance.of(@greatest + 1) is some(too_far) {
+      names = blocks_in_the_way(studio.carved, too_far).map(letter => studio.block_name(letter))
+      <small class="limit">
+        "It can't go above {@greatest.with_noun("cell", "cells")}, the narrowest gap between two inks' wood on {names.join(" and ")}."
+      </small>
+    }
   </div>
 }

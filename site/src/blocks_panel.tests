@@ -1,5 +1,5 @@
 import test_tabs { css }
-import ./bench { blocks, code_on_screen, four_inks, open_with }
+import ./bench { blocks, code_on_screen, four_inks, mark, open_with, press_for_block, red_and_blue }
 import ./samples
 import ./sketches { dots, ink }
 
@@ -65,4 +65,59 @@ test "a block opens its carving guide" {
   tab.click(css(".blocks button", showing: "Gray"))
   expect tab.attribute(css("main .face"), "d") == "M400 64h16v8h-16z"
   expect tab.attribute(css(".proof .patch"), "d") == "M32 64h16v8h-16z"
+}
+
+test "the distance stops at the narrowest gap on a carved block, which is named" {
+  tab = open_with(red_and_blue())
+  expect tab.count(css(".limit")) == 0
+  mark(tab, 1)
+  expect tab.texts(css(".bars button")).join(" ") == "1 1 1 × × × × × × × × ×"
+  expect tab.is_disabled("A distance of 4 is unavailable")
+  expect tab.texts(css(".limit")) == [
+    "It can't go above 3 cells, the narrowest gap between two inks' wood on block 1 (Carved A).",
+  ]
+  for (asked, given) in [(4, 3), (1, 1), (2, 2), (12, 3), (4, 3)] {
+    tab.type("Distance", "{asked}")
+    expect tab.value("Distance") == "{given}"
+      and tab.is_visible("{given.with_noun("cell", "cells")} · {8 * given} mm")
+  }
+
+  press_for_block(tab, 1, "Release")
+  tab.type("Distance", "12")
+  expect tab.is_visible("12 cells · 96 mm") and tab.count(css(".limit")) == 0
+}
+
+test "the slider's thumb stops there too, when it's dragged or sent to its end" {
+  tab = open_with(red_and_blue())
+  mark(tab, 1)
+  width = tab.bounding_box("Distance").width
+  tab.point_at("Distance", width / 2.0, 8.0)
+  tab.pointer_down()
+  tab.point_at("Distance", width - 2.0, 8.0)
+  tab.pointer_up()
+  expect tab.value("Distance") == "3"
+  tab.press_in("Distance", "end")
+  expect tab.value("Distance") == "3"
+  tab.press_in("Distance", "left")
+  expect tab.is_visible("2 cells · 16 mm")
+}
+
+// The first block's inks are 3 columns and 3 rows apart, which is 4.2 cells. The second's are 5.
+test "only the block with the least room is in the way, and a slanting gap is rounded down" {
+  tab = open_with([
+    ink("Yellow", "#ffff00", dots([(0, 0), (40, 0)])),
+    ink("Straw", "#ffffaa", dots([(4, 4), (46, 0)])),
+    ink("Blue", "#0000ff", dots([(40, 0)])),
+    ink("Black", "#000000", dots([(46, 0)])),
+  ])
+  mark(tab, 2)
+  expect tab.has_text(
+    css(".limit"),
+    "above 5 cells, the narrowest gap between two inks' wood on block 2 (Carved A).",
+  )
+  mark(tab, 1)
+  expect tab.has_text(
+    css(".limit"),
+    "above 4 cells, the narrowest gap between two inks' wood on block 1 (Carved B).",
+  )
 }

@@ -88,6 +88,16 @@ pub fn greatest_distance(carved: [Wood]) -> Int {
   greatest
 }
 
+// The blocks whose wood is too close together for this distance.
+pub fn blocks_in_the_way(carved: [Wood], distance: Distance) -> List<Letter> {
+  var found = List<Letter>()
+  for letter in 0..max_inks {
+    if greatest_distance(carved.filter(wood => wood.letter == letter)) < distance { found.push(letter) }
+  }
+
+  found
+}
+
 fn room_between(one: Area, other: Area) -> Int {
   claim 0 <= result <= max_distance
   claim every distance: Distance { (distance <= result) == are_apart(one, other, distance) }
