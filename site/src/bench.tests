@@ -83,6 +83,15 @@ pub fn press_for_block(tab: BrowserTab, number: Int, button: Str) {
 
 pub fn mark(tab: BrowserTab, number: Int) { press_for_block(tab, number, "Mark as carved") }
 
+// Red and Blue, as Carved A, with Red and a narrow brush in hand.
+pub fn open_carved_pair() -> BrowserTab {
+  tab = open_with(red_and_blue())
+  mark(tab, 1)
+  tab.click("Paint")
+  tab.type("Width", "1")
+  tab
+}
+
 pub fn remove_ink(tab: BrowserTab, name: Str) {
   tab.click("Paint")
   tab.click("Paint with {name}")
@@ -109,4 +118,9 @@ pub fn begin_stroke(tab: BrowserTab, from: (Int, Int), to: (Int, Int)) {
 pub fn paint(tab: BrowserTab, from: (Int, Int), to: (Int, Int)) {
   begin_stroke(tab, from, to)
   tab.pointer_up()
+}
+
+pub fn erase(tab: BrowserTab, column: Int, row: Int) {
+  tab.click("Eraser")
+  paint(tab, (column, row), (column, row))
 }

@@ -6,10 +6,13 @@ import ./painter
 import ./shapes
 import ./sheet { Sheet }
 import ./stroke { Spot }
+import ./studio
+import ./wood { Wood, spare_wood, wood_of }
 
 pub view Easel(children: view()) {
   var cursor: Spot? = none
   live patches = shapes.picture_patches(design.picture_of(painter.preview))
+  live own_wood = wood_of(studio.carved, studio.selected)
 
   // The keys go on from the cursor, so a pointer mustn't move it in the middle of their stroke.
   fn point_at(spot: Spot?) {
@@ -55,6 +58,7 @@ pub view Easel(children: view()) {
   >
     <path class="ruling" d={ruling()}/>
     children()
+    if @own_wood is some(wood) { <WoodOutline wood={wood}/> }
     if @cursor is some(spot) and spot.cell() is some(cell) {
       <path class="cursor" d={shapes.path([cell_rect(column_of(cell), row_of(cell))])}/>
     }
@@ -66,6 +70,23 @@ pub view Easel(children: view()) {
       "Drag to paint, or hold Space and use the arrow keys. Overlap inks to make new colors."
     }
   </p>
+  if @own_wood is some(wood) {
+    <p class="caption wood-note">
+      "{studio.ink.label()} is cut in {studio.block_name(wood.letter)}. The dashed line goes round its wood, which is hatched where it's spare."
+    </p>
+  }
+}
+
+// Where the carved ink in hand can be painted.
+view WoodOutline(wood: Wood) {
+  live outline = shapes.outline_path(wood.area)
+  live spare = spare_wood([wood], painter.preview, wood.letter)
+
+  <g class="wood">
+    <path class="hatch" d={shapes.hatch_path(@spare)}/>
+    <path class="halo" d={@outline}/>
+    <path class="dashes" d={@outline}/>
+  </g>
 }
 
 fn spot_under(event: PointerEvent) -> Spot {

@@ -6,6 +6,7 @@ import ./shapes
 import ./sheet { Swatch }
 import ./spacing { Gap, leaves_room }
 import ./studio
+import ./wood { Letter, wood_of }
 
 data Neighbor { key ink: Size, gap: Gap }
 
@@ -13,7 +14,9 @@ data Neighbor { key ink: Size, gap: Gap }
 pub view Neighbors(on.point: Size?) {
   live all = nearest_first()
   live near = @all.filter(other => not leaves_room(other.gap, studio.study.distance))
-  live far = @all.filter(other => leaves_room(other.gap, studio.study.distance))
+  live distant = @all.filter(other => leaves_room(other.gap, studio.study.distance))
+  live far = @distant.filter(other => letter_of(other.ink) == letter_of(studio.selected))
+  live parted = @distant.filter(other => letter_of(other.ink) != letter_of(studio.selected))
 
   <section class="panel" aria-label="Gaps">
     <h2>"What {studio.ink.label()} can share a block with"</h2>
@@ -27,6 +30,10 @@ pub view Neighbors(on.point: Size?) {
         <dd class="far"><Chips neighbors={@far} on.point={on.point(value)}/></dd>
         <dt class="danger">"Too close"</dt>
         <dd class="near"><Chips neighbors={@near} on.point={on.point(value)}/></dd>
+        if not @parted.is_empty() {
+          <dt class="muted">"Parted by carving"</dt>
+          <dd class="parted"><Chips neighbors={@parted} on.point={on.point(value)}/></dd>
+        }
       </dl>
     }
   </section>
@@ -48,6 +55,9 @@ view Chips(neighbors: [Neighbor], on.point: Size?) {
     </span>
   }
 }
+
+// No ink joins or leaves a carved block, however far away it is.
+fn letter_of(ink: Size) -> Letter? { wood_of(studio.carved, ink)?.letter }
 
 fn nearest_first() -> List<Neighbor> {
   var found = List<Neighbor>()

@@ -1,5 +1,5 @@
 import test_tabs { css }
-import ./bench { four_inks, open_with }
+import ./bench { four_inks, mark, open_with }
 import ./samples
 
 with test_tabs
@@ -32,4 +32,15 @@ test "the clearance reaches the distance on each side of the outline" {
 test "an ink that's unused or alone has no gaps" {
   expect open_with(samples.blank().inks).has_text(css("main"), "Paint with it, and")
   expect open_with(four_inks()[..1]).is_visible("It's the only ink on the sheet so far.")
+}
+
+test "an ink that's far enough away isn't offered if a carved block parts them" {
+  tab = open_with(four_inks())
+  mark(tab, 3)
+  tab.click("Paint")
+  expect tab.texts(css(".far .neighbor")) == ["Cyan 4.0 cells"]
+  expect tab.texts(css(".parted .neighbor")) == ["Yellow 8.0 cells", "Gray 12.0 cells"]
+  tab.click("Paint with Gray")
+  expect tab.texts(css(".far")) == ["None"]
+  expect tab.texts(css(".parted .neighbor")) == ["Black 12.0 cells"]
 }

@@ -1,8 +1,12 @@
 // The tool in hand, and the stroke that's under way. A stroke only changes the study when it's
 // finished, so it's one step to undo, and one that's interrupted leaves nothing behind.
+import widgets/toasts
 import ./design { Ink }
+import ./grid
 import ./stroke { Spot, Stroke, Tool, Width }
 import ./studio
+import ./study { Study }
+import ./wood { wood_of }
 
 pub type Hand = pointer(id: Int) | keyboard
 
@@ -18,11 +22,12 @@ pub live is_painting = @gesture is not none
 pub live is_by_keys = @gesture?.hand == Hand.keyboard
 
 // The inks as they'd be if the stroke ended now.
-pub live preview = with_stroke(studio.inks, @gesture)
+pub live preview = with_stroke(studio.study, @gesture)
 
-fn with_stroke(take inks: List<Ink>, current: Gesture?) -> List<Ink> {
+fn with_stroke(study: Study, current: Gesture?) -> List<Ink> {
+  var inks: List<Ink> = study.design.inks
   if current is some(held) {
-    inks[held.ink].area = held.stroke.applied_to(inks[held.ink].area)
+    inks[held.ink].area = study.paintable(held.ink, held.stroke.applied_to(inks[held.ink].area))
   }
 
   inks
@@ -34,6 +39,9 @@ pub fn set_width(chosen: Width) { @width = chosen }
 pub fn begin(hand: Hand, spot: Spot) {
   // A palm or a second finger doesn't take over.
   if @gesture is some(held) and held.hand != hand { return }
+  if @tool == :move and wood_of(studio.carved, studio.selected) is some(wood) {
+    return toasts.show("{studio.ink.label()} can't be moved, since it's cut in {studio.block_name(wood.letter)}.")
+  }
 
   @begun = Gesture {
     hand,
@@ -48,7 +56,15 @@ pub fn extend(hand: Hand, spot: Spot) {
 }
 
 pub fn finish(hand: Hand) {
-  if @gesture is some(held) and held.hand == hand { studio.set_ink(held.ink, @preview[held.ink]) }
+  if @gesture is some(held) and held.hand == hand {
+    ink = studio.inks[held.ink]
+    area = held.stroke.applied_to(ink.area)
+    studio.set_ink(held.ink, Ink { ..ink, area })
+    if wood_of(studio.carved, held.ink) is some(wood) and not grid.is_within(area, wood.area) {
+      toasts.show("{ink.label()} can only be painted on its own wood, on {studio.block_name(wood.letter)}. The rest of the stroke was dropped.")
+    }
+  }
+
   lift(hand)
 }
 

@@ -110,6 +110,20 @@ fn area_rects(area: Area) -> List<Rect> {
   rects
 }
 
+// Three slanting lines across each cell, which join up with its neighbors'.
+pub fn hatch_path(area: Area) -> Text {
+  half = cell_mm / 2
+  var lines = ""
+  for cell in grid.cells_in(area) {
+    Rect { left, top, .. } = cell_rect(column_of(cell), row_of(cell))
+    lines.add("M{left} {top + half}l{half} -{half}")
+    lines.add("M{left} {top + cell_mm}l{cell_mm} -{cell_mm}")
+    lines.add("M{left + half} {top + cell_mm}l{half} -{half}")
+  }
+
+  lines
+}
+
 // One side of a cell. It runs right or down from the top left corner of this column and row, which
 // may be just past the last.
 type Cut = right(column: Size, row: Size) | down(column: Size, row: Size)

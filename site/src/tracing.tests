@@ -206,6 +206,18 @@ pub fn cells_inside(outline: Str) -> Area {
   List.filled_by(48 * 32, cell => from_left[cell / 48 * 49 + cell % 48])
 }
 
+// The cells that have three slanting lines across them.
+pub fn cells_hatched(path: Str) -> Area {
+  var area = List.filled(48 * 32, false)
+  for strokes in moves_in(path).chunks(3) {
+    [left, bottom, _, _] = numbers_in(strokes[1].replace("l", " ")) else panic("not a line")
+    expect strokes == ["{left} {bottom - 4}l4 -4", "{left} {bottom}l8 -8", "{left + 4} {bottom}l4 -4"]
+    area[line_at(bottom - 8, 31) * 48 + line_at(left, 47)] = true
+  }
+
+  area
+}
+
 // Which of the grid's lines is this far from the board's edge.
 fn line_at(mm: Int, last: Int) -> Int {
   expect mm % 8 == 0 and 32 <= mm <= 32 + last * 8

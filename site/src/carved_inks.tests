@@ -1,0 +1,97 @@
+// What the page lets you do to an ink once it's carved. Columns and rows count from 0 here.
+import test_tabs { BrowserTab, css }
+import ./bench {
+  begin_stroke, blocks, drawn, erase, mark, open_carved_pair, open_with, paint, red_and_blue,
+  remove_ink,
+}
+import ./grid { Area }
+import ./sketches { dots }
+import ./tracing { cells_hatched, cells_inside }
+
+with test_tabs
+
+const red = "#fa0000"
+const both_cells = "M32 32h16v8h-16z"
+const first_cell = "M32 32h8v8h-8z"
+const dropped = "Red can only be painted on its own wood, on block 1 (Carved A). The rest of the stroke was dropped."
+
+// The wood that the sheet outlines, and the part of it that's hatched.
+fn wood_on_sheet(tab: BrowserTab) -> (Area, Area) {
+  outline = tab.attribute(css(".wood .dashes"), "d") else panic("there's no outline")
+  hatch = tab.attribute(css(".wood .hatch"), "d") else panic("there's no hatch")
+  (cells_inside(outline), cells_hatched(hatch))
+}
+
+test "each tool paints a carved ink only on its own wood, and the page says why" {
+  set_time_limit(120s)
+  (tool, from, to) = each(
+    ("Box", (0, 0), (7, 1)),
+    ("Brush", (0, 0), (7, 0)),
+    ("Oval", (0, 0), (7, 0)),
+    ("Fill", (9, 9), (9, 9)),
+  )
+  tab = open_carved_pair()
+  erase(tab, 1, 0)
+  expect drawn(tab, red) == first_cell
+  expect wood_on_sheet(tab) == (dots([(0, 0), (1, 0)]), dots([(1, 0)]))
+
+  tab.click(tool)
+  begin_stroke(tab, from, to)
+  expect drawn(tab, red) == both_cells and not tab.is_visible(dropped)
+  tab.pointer_up()
+  expect drawn(tab, red) == both_cells and tab.is_visible(dropped)
+  expect tab.count(css(".easel .patch")) == 2
+  expect wood_on_sheet(tab) == (dots([(0, 0), (1, 0)]), dots([]))
+}
+
+test "a stroke that stays on the wood needs no excuse" {
+  tab = open_carved_pair()
+  erase(tab, 1, 0)
+  tab.click("Brush")
+  paint(tab, (1, 0), (1, 0))
+  expect drawn(tab, red) == both_cells and not tab.is_visible(dropped)
+}
+
+test "Move is refused, even where the ink would stay on its wood" {
+  tab = open_carved_pair()
+  erase(tab, 1, 0)
+  tab.click("Move")
+  begin_stroke(tab, (0, 0), (1, 0))
+  expect drawn(tab, red) == first_cell
+  tab.pointer_up()
+  expect drawn(tab, red) == first_cell
+  expect tab.is_visible("Red can't be moved, since it's cut in block 1 (Carved A).")
+  tab.click("Undo")
+  expect drawn(tab, red) == both_cells
+}
+
+test "the sheet shows the wood of just the ink in hand" {
+  tab = open_with(red_and_blue())
+  expect tab.count(css(".wood")) == 0
+  mark(tab, 1)
+  tab.click("Paint")
+  tab.click("Paint with Blue")
+  expect wood_on_sheet(tab) == (dots([(5, 0)]), dots([]))
+  expect tab.has_text(css(".wood-note"), "Blue is cut in block 1 (Carved A).")
+}
+
+test "its name, pigment and strength change freely" {
+  tab = open_carved_pair()
+  tab.type("Ink name", "Soot")
+  tab.type("Pigment", "#000000")
+  tab.type("Strength", "50")
+  expect blocks(tab) == ["Block 1 Carved A Soot Blue"] and drawn(tab, "#7d7a72") == both_cells
+}
+
+test "a stroke that would leave the block with nothing to print is refused whole" {
+  tab = open_carved_pair()
+  remove_ink(tab, "Blue")
+  tab.click("Eraser")
+  paint(tab, (0, 0), (1, 0))
+  expect drawn(tab, red) == both_cells
+  expect tab.is_visible(
+    "That would leave block 1 (Carved A) with nothing to print. Release the block first, in Carve."
+  )
+  tab.click("Undo")
+  expect blocks(tab) == ["Block 1 Carved A Red Blue"]
+}
