@@ -13,7 +13,10 @@ pub fn a4_guides_html(plan: Plan, design: Design) -> Html {
   var pages = List<Html>()
   for block, guide in plan.guides {
     paths = guide_paths(guide, design.inks)
-    for quarter in Quarter.all { pages.push(page(title, plan.heading(block), quarter, paths)) }
+    key: Html = if guide.has_spare() { "<span>Cut away all that's hatched.</span>" } else { "" }
+    for quarter in Quarter.all {
+      pages.push(page(title, plan.heading(block), quarter, key, paths))
+    }
   }
 
   """
@@ -27,10 +30,10 @@ pub fn a4_guides_html(plan: Plan, design: Design) -> Html {
     """
 }
 
-fn page(title: Str, heading: Str, quarter: Quarter, paths: [Html]) -> Html {
+fn page(title: Str, heading: Str, quarter: Quarter, key: Html, paths: [Html]) -> Html {
   """
     <section>
-    <header><span class="title">{title}</span><b>{heading}</b><b>{quarter.label}</b></header>
+    <header><span class="title">{title}</span><b>{heading}</b><b>{quarter.label}</b>{key}</header>
     {drawing(quarter.window(), paths)}
     <footer>
     <span><b>Already reversed.</b> Trim, and join at the × crosses. Don't carve them.</span>

@@ -124,3 +124,10 @@ pub fn erase(tab: BrowserTab, column: Int, row: Int) {
   tab.click("Eraser")
   paint(tab, (column, row), (column, row))
 }
+
+pub fn download(tab: BrowserTab, button: Str) -> Text {
+  wait(1s)  // Chromium drops any download after the tenth in one second.
+  earlier = tab.downloads().size
+  tab.click(button)
+  tab.downloads()[earlier].text()
+}

@@ -9,6 +9,7 @@
 
 .face { shape-rendering: crispEdges; filter: drop-shadow(1px 2px 0 #5b3a1c88); }
 .cut { fill: none; stroke: #3b2614; stroke-width: 0.6; stroke-linecap: square; }
+.spare { fill: none; stroke: #3b2614; stroke-width: 0.6; }
 .marks { fill: #3b2614; }
 
 .ink-names { display: flex; flex-wrap: wrap; gap: 0 0.75em; font-size: 0.8125rem; }

@@ -9,6 +9,7 @@ import ./wood { Letter }
 pub view Block(guide: Guide, children: view(), ...svg) {
   <svg class="block" viewBox="0 0 {board.width} {board.height}" ...>
     children()
+    if guide.has_spare() { <path class="spare" d={shapes.hatch_path(guide.spare)}/> }
     for face in guide.faces {
       <path
         class="face"

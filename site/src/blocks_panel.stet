@@ -47,7 +47,11 @@ pub view BlocksPanel() {
         <li>
           <button class="plain" on.click={open_guide(i)}>
             <Block guide={guide} aria-hidden="true"/>
-            <span><b>"Block {i + 1}"</b><InkNames guide={guide}/></span>
+            <span>
+              <b>"Block {i + 1}"</b>
+              <InkNames guide={guide}/>
+              if guide.has_spare() { <small>"Spare wood to cut away"</small> }
+            </span>
           </button>
         </li>
       }

@@ -86,10 +86,22 @@ view Record(block: Size, guide: Guide) {
   <section class="panel record" aria-label="Carving">
     <div class="spread">
       <h2>{guide.label(block)}</h2>
-      <button on.click={toggle()}>
-        if guide.letter is none { "Mark as carved" } else { "Release" }
-      </button>
+      <div class="row">
+        if guide.letter is some(letter) {
+          <button disabled={not guide.has_spare()} on.click={studio.finish_cuts(letter)}>
+            "Cuts are done"
+          </button>
+        }
+        <button on.click={toggle()}>
+          if guide.letter is none { "Mark as carved" } else { "Release" }
+        </button>
+      </div>
     </div>
+    if guide.has_spare() {
+      <p class="spare-note">
+        "Cut away all that's hatched: {guide.spare_cells()}. Once the cuts are done, it can't be painted back."
+      </p>
+    }
     <small>
       if guide.letter is some(letter) {
         "Write {wood.letter_name(letter)} on the wood, since its number can change. Releasing it forgets its wood, and sorts its inks afresh."

@@ -1,8 +1,8 @@
 // What the page lets you do to an ink once it's carved. Columns and rows count from 0 here.
-import test_tabs { BrowserTab, css }
+import test_tabs { BrowserTab, css, role, wait }
 import ./bench {
-  begin_stroke, blocks, drawn, erase, mark, open_carved_pair, open_with, paint, red_and_blue,
-  remove_ink,
+  begin_stroke, blocks, drawn, erase, press_for_block, mark, open_carved_pair, open_with, paint,
+  red_and_blue, remove_ink,
 }
 import ./grid { Area }
 import ./sketches { dots }
@@ -50,6 +50,45 @@ test "a stroke that stays on the wood needs no excuse" {
   tab.click("Brush")
   paint(tab, (1, 0), (1, 0))
   expect drawn(tab, red) == both_cells and not tab.is_visible(dropped)
+}
+
+test "once the cuts are done, those cells can't be painted back" {
+  tab = open_carved_pair()
+  erase(tab, 1, 0)
+  press_for_block(tab, 1, "Cuts are done")
+  tab.click("Paint")
+  tab.click("Box")
+  paint(tab, (0, 0), (7, 1))
+  expect drawn(tab, red) == first_cell and tab.is_visible(dropped)
+  expect wood_on_sheet(tab) == (dots([(0, 0)]), dots([]))
+  tab.click("Undo")
+  expect wood_on_sheet(tab) == (dots([(0, 0), (1, 0)]), dots([(1, 0)]))
+}
+
+test "an erased ink is free again only when its wood has been cut away" {
+  set_time_limit(120s)
+  tab = open_carved_pair()
+  tab.click("Add ink")
+  tab.click(role(:menuitem, "Malachite"))
+  wait(500ms)
+  tab.type("Ink name", "Green")
+  paint(tab, (47, 31), (47, 31))
+  expect blocks(tab) == ["Block 1 Green", "Block 2 Carved A Red Blue"]
+  expect tab.is_visible("1 carved, 1 left to carve")
+
+  tab.click("Paint with Blue")
+  erase(tab, 5, 0)
+  tab.click("Brush")
+  paint(tab, (29, 15), (29, 15))
+  expect drawn(tab, "#0000e4") == ""
+    and tab.texts(css(".inks button"))[1] == "Blue Block 2 Carved A"
+
+  press_for_block(tab, 2, "Cuts are done")
+  tab.click("Paint")
+  expect tab.texts(css(".inks button"))[1] == "Blue unused"
+  paint(tab, (29, 15), (29, 15))
+  expect drawn(tab, "#0000e4") == "M264 152h8v8h-8z"
+  expect blocks(tab) == ["Block 1 Carved A Red", "Block 2 Blue Green"]
 }
 
 test "Move is refused, even where the ink would stay on its wood" {

@@ -27,6 +27,14 @@ pub fn Guide.letter_suffix(self) -> Text {
 
 pub fn Guide.raised_cells(self) -> Int { @faces.sum(face => grid.size_of(face.area)) }
 
+pub fn Guide.has_spare(self) -> Bool { @spare.has(true) }
+
+// Such as "278 cells of spare wood".
+pub fn Guide.spare_cells(self) -> Text {
+  count = grid.size_of(@spare)
+  "{count.with_commas()} {if count == 1 { "cell" } else { "cells" }} of spare wood"
+}
+
 pub fn Guide.ink_names(self, inks: [Ink]) -> Text {
   @faces.map(face => inks[face.ink].label()).join(", ")
 }

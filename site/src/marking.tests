@@ -1,7 +1,7 @@
 // Marking and releasing blocks on the page, and what it then says of them.
 import test_tabs { BrowserTab, css, open_tab, wait }
 import ./bench {
-  blocks, code_on_screen, mark, open_with, press_for_block, red_and_blue, remove_ink,
+  blocks, code_on_screen, download, mark, open_with, press_for_block, red_and_blue, remove_ink,
 }
 import ./sketches { dots, ink }
 import ./tracing { drawings_in, pages_in }
@@ -9,13 +9,6 @@ import ./tracing { drawings_in, pages_in }
 with test_tabs
 
 fn progress(tab: BrowserTab) -> Text { tab.texts(css("aside .progress")).join("") }
-
-fn download(tab: BrowserTab, button: Str) -> Text {
-  wait(1s)  // Chromium drops any download after the tenth in one second.
-  earlier = tab.downloads().size
-  tab.click(button)
-  tab.downloads()[earlier].text()
-}
 
 test "marking changes no grouping, number or code, and a letter stays with its block" {
   set_time_limit(120s)

@@ -31,11 +31,12 @@ fn step(plan: Plan, block: Size, design: Design) -> Html {
   (guides, inks) = (plan.guides, design.inks)
   recipe = guides[block].faces.map(face => "{inks[face.ink].label()} {inks[face.ink].strength}%")
   carving = guide_svg(plan, block, design)
+  spare = if guides[block].has_spare() { ", with {guides[block].spare_cells()} to cut away" } else { "" }
   printed = picture_svg(picture_of(print(guides[..block + 1], inks)))
   """
     <section>
     <h2>{guides[block].label(block)}: {recipe.join(", ")}</h2>
-    <figure>{carving}<figcaption>Carving guide, reversed</figcaption></figure>
+    <figure>{carving}<figcaption>Carving guide, reversed{spare}</figcaption></figure>
     <figure>{printed}<figcaption>After impression {block + 1}</figcaption></figure>
     </section>
     """

@@ -121,6 +121,8 @@ pub fn mark(block: Size) { change(@study.marked(block)) }
 
 pub fn release(letter: Letter) { change(@study.released(letter)) }
 
+pub fn finish_cuts(letter: Letter) { change(@study.with_cuts_done(letter)) }
+
 pub fn set_ink(position: Size, next: Ink, control: Control? = none) {
   changed = @study.with_ink(position, next) catch refusal { return explain(refusal) }
   change(changed, control)

@@ -14,6 +14,12 @@ const full_size_style: Html = embed "full_size_style.html"
 // The areas, outlines and marks. There's no wood behind them, since they're to be traced onto it.
 pub fn guide_paths(guide: Guide, inks: [Ink]) -> List<Html> {
   var parts = List<Html>()
+
+  // Spare wood has no fill or outline of its own, so it needs no color to tell it from a face.
+  if guide.has_spare() {
+    parts.push("<path d='{shapes.hatch_path(guide.spare)}' stroke='black' stroke-width='0.5'/>")
+  }
+
   for face in guide.faces {
     ink = inks[face.ink]
     parts.push("<path d='{shapes.area_path(face.area)}' fill='{ink.tint().hex()}'/>")
@@ -40,6 +46,10 @@ pub fn guide_svg(plan: Plan, block: Size, design: Design) -> Html {
   names = guide.faces.map(face => inks[face.ink].label())
   for line, three in names.chunks(3) {
     parts.push(caption(three.join(", "), baseline: 12 + 5 * line))
+  }
+
+  if guide.has_spare() {
+    parts.push(caption("Cut away all that's hatched: {guide.spare_cells()}.", baseline: 293))
   }
 
   parts.push(caption(size_check(guide.marks), baseline: 298))

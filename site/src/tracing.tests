@@ -113,7 +113,7 @@ pub fn Drawing.faces(self) -> List<Traced> {
   expect_reversed_marks(value_of(marks, "d"))
 
   var faces = List<Traced>()
-  for i in 0..@paths.size - 1 by 2 {
+  for i in (if @hatch() is none { 0 } else { 1 })..@paths.size - 1 by 2 {
     (shape, outline) = (@paths[i], @paths[i + 1])
     expect attributes(shape, except: ["d", "fill"]) == "path"
     expect attributes(outline, except: ["d"])
@@ -122,6 +122,14 @@ pub fn Drawing.faces(self) -> List<Traced> {
   }
 
   faces
+}
+
+// The cells that a guide has hatched, to be cut away.
+pub fn Drawing.spare(self) -> Area { cells_hatched(@hatch() else "") }
+
+fn Drawing.hatch(self) -> Text? {
+  if attributes(@paths[0], except: ["d"]) != "path stroke=black stroke-width=0.5" { return none }
+  value_of(@paths[0], "d")
 }
 
 // The code of the plan that a guide says it's from.
