@@ -36,7 +36,7 @@ pub view BlocksPanel() {
           if @carved == 0 {
             "Carve only from guides that all have this code."
           } else {
-            "Make new cuts only from guides with this code. A carved block is still good, whatever code it was cut from."
+            "Make new cuts only from guides with this code. A carved block fits it too, once any spare wood is cut away."
           }
         </small>
       </p>
@@ -128,7 +128,7 @@ view DistanceField() {
     if Distance.of(@greatest + 1) is some(too_far) {
       names = blocks_in_the_way(studio.carved, too_far).map(letter => studio.block_name(letter))
       <small class="limit">
-        "It can't go above {@greatest.with_noun("cell", "cells")}, the narrowest gap between two inks' wood on {names.join(" and ")}."
+        "It can't go above {@greatest.with_noun("cell", "cells")}, or two inks' wood would be too close on {names.join(" and ")}."
       </small>
     }
   </div>

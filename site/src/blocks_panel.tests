@@ -73,9 +73,8 @@ test "the distance stops at the narrowest gap on a carved block, which is named"
   mark(tab, 1)
   expect tab.texts(css(".bars button")).join(" ") == "1 1 1 × × × × × × × × ×"
   expect tab.is_disabled("A distance of 4 is unavailable")
-  expect tab.texts(css(".limit")) == [
-    "It can't go above 3 cells, the narrowest gap between two inks' wood on block 1 (Carved A).",
-  ]
+  expect tab.texts(css(".limit"))
+    == ["It can't go above 3 cells, or two inks' wood would be too close on block 1 (Carved A)."]
   for (asked, given) in [(4, 3), (1, 1), (2, 2), (12, 3), (4, 3)] {
     tab.type("Distance", "{asked}")
     expect tab.value("Distance") == "{given}"
@@ -113,11 +112,11 @@ test "only the block with the least room is in the way, and a slanting gap is ro
   mark(tab, 2)
   expect tab.has_text(
     css(".limit"),
-    "above 5 cells, the narrowest gap between two inks' wood on block 2 (Carved A).",
+    "above 5 cells, or two inks' wood would be too close on block 2 (Carved A).",
   )
   mark(tab, 1)
   expect tab.has_text(
     css(".limit"),
-    "above 4 cells, the narrowest gap between two inks' wood on block 1 (Carved B).",
+    "above 4 cells, or two inks' wood would be too close on block 1 (Carved B).",
   )
 }

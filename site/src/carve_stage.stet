@@ -83,7 +83,7 @@ view Record(block: Size, guide: Guide) {
     shield.raise()
   }
 
-  <section class="panel record" aria-label="Carving">
+  <section class="record" aria-label="Carving">
     <div class="spread">
       <h2>{guide.label(block)}</h2>
       <div class="row">

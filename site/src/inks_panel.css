@@ -7,6 +7,6 @@
 input { width: 100%; min-width: 0; }
 
 @media (max-width: 50rem) {
-  .inks { grid-template-columns: repeat(auto-fill, minmax(9rem, 1fr)); }
+  .inks:not(:has(.lettered)) { grid-template-columns: repeat(auto-fill, minmax(9rem, 1fr)); }
   .inks small:not(.lettered) { display: none; }
 }

@@ -119,7 +119,7 @@ test "the panel doesn't offer a share of a carved block, or doubt one whose code
   expect tab.is_visible("No two inks can share, as long as the carved blocks are kept.")
   expect tab.has_text(
     css("aside .plan"),
-    "A carved block is still good, whatever code it was cut from.",
+    "A carved block fits it too, once any spare wood is cut away.",
   )
 }
 
