@@ -92,9 +92,10 @@ class Browser:
         button = self.find(f"[...document.querySelectorAll('button')].find({is_named})")
         self.run(f"{button}.click()")
 
-    def store(self, inks, title="Trial"):
+    def store(self, inks, title="Trial", carved=()):
         """Leaves a study for the next visit to open, as long as nothing has been changed yet."""
-        study = json.dumps({"title": title, "distance": 3, "order": "lightest_first", "inks": inks})
+        choices = {"distance": 3, "order": "lightest_first"}
+        study = json.dumps({"title": title, "inks": inks, "carved": carved} | choices)
         self.run(f"localStorage.setItem('woodblock-study', {json.dumps(study)})")
 
     def download(self, button, name):

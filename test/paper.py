@@ -23,23 +23,27 @@ def is_near(one, other):
     return math.dist(one, other) < 0.05
 
 
-def open_study(browser, address, title, areas):
+def rows_of(area):
+    return ["".join(".#"[(x, y) in area] for x in range(48)) for y in range(32)]
+
+
+def open_study(browser, address, title, areas, carved=()):
     """Each area is a set of columns and rows, counted from 0."""
     inks = [
         {
             "name": "W" * 24,
             "pigment": "#808080",
             "strength": 100,
-            "rows": ["".join(".#"[(x, y) in area] for x in range(48)) for y in range(32)],
+            "rows": rows_of(area),
         }
         for area in areas
     ]
     browser.visit(address)
-    browser.store(inks, title)
+    browser.store(inks, title, carved)
     browser.visit(address)
 
 
-def print_guides(browser, title, block_count):
+def print_guides(browser, title, block_count, letter="", notes=()):
     """Checks every page on both papers, and returns the blocks of each printing."""
     browser.click("Carve")
     code = browser.plan_code()
@@ -55,8 +59,8 @@ def print_guides(browser, title, block_count):
         assert len(pages) == 4 * block_count, f"there are {len(pages)} pages on {name}"
         for i, page in enumerate(pages):
             assert math.dist(page.size, (height, width)) < 0.5, f"{page.size} isn't {name}"
-            heading = f"Block {i // 4 + 1} of {block_count} · Plan {code}"
-            check_page(page, title, [heading, QUARTERS[i % 4], "Already reversed.", "100 mm"])
+            heading = f"Block {i // 4 + 1} of {block_count}{letter} · Plan {code}"
+            check_page(page, title, [heading, QUARTERS[i % 4], "Already reversed.", "100 mm", *notes])
         printings.append([join(pages[i : i + 4]) for i in range(0, len(pages), 4)])
     return printings
 
@@ -127,16 +131,27 @@ def squares_in(boxes, window):
     return {(x, y) for l, t, r, b in parts for x in range(l, r, 8) for y in range(t, b, 8)}
 
 
-def guide_of(cells):
+def guide_of(cells, spare=()):
     """What each of the four pages should show, for a block that prints these cells."""
     boxes = [(408 - 8 * x, 32 + 8 * y, 416 - 8 * x, 40 + 8 * y) for x, y in cells]
     cuts = set()
     for l, t, r, b in boxes:
         cuts ^= {(l, t, r, t), (l, b, r, b), (l, t, l, b), (r, t, r, b)}
+    for l, t in [(408 - 8 * x, 32 + 8 * y) for x, y in spare]:
+        cuts |= {(l, t, l + 4, t + 4), (l, t, l + 8, t + 8), (l + 4, t + 4, l + 8, t + 8)}
     return [
         (squares_in(boxes + MARKS, window), {cut for cut in cuts if overlap(cut, window)})
         for window in WINDOWS
     ]
+
+
+def check_spare_wood(browser, address):
+    """The spare cells are in a corner, and in the overlap of all four pages."""
+    title, kept, spare = "W" * 60, {(0, 0)}, {(1, 0), (23, 15)}
+    wood = {"block": "A", "ink": 0, "rows": rows_of(kept | spare)}
+    open_study(browser, address, title, [kept], [wood])
+    for printed in print_guides(browser, title, 1, " · Carved A", ["Cut away all that's hatched."]):
+        assert printed == [guide_of(kept, spare)], "the spare wood doesn't join up"
 
 
 def main():
@@ -161,6 +176,7 @@ def main():
                 open_study(browser, address, title, areas)
                 for printed in print_guides(browser, title, len(blocks)):
                     assert printed == list(map(guide_of, blocks)), f"{title} doesn't join up"
+            check_spare_wood(browser, address)
 
 
 main()

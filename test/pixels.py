@@ -171,18 +171,19 @@ def expect_full_size_pdf(browser):
     assert page_sizes(pdf) == [(448, 320)], f"its pages measure {page_sizes(pdf)} mm"
 
 
-def check_caption(browser, address, names, title):
+def check_caption(browser, address, names, title, is_carved=False):
     """Downloads the guide of a block that all these inks share, and looks for their names."""
     rows = [["." * 4 * i + "#" + "." * (47 - 4 * i)] + ["." * 48] * 31 for i in range(len(names))]
     inks = [
         {"name": name, "pigment": "#808080", "strength": 100, "rows": cells}
         for name, cells in zip(names, rows)
     ]
+    wood = [cells[:1] + cells[:1] + cells[2:] for cells in rows] if is_carved else []
     browser.visit(address)
-    browser.store(inks, title)
+    browser.store(inks, title, [{"block": "L", "ink": i, "rows": w} for i, w in enumerate(wood)])
     browser.visit(address)
     browser.click("Carve")
-    heading = f"Block 1 of 1 · Plan {browser.plan_code()}"
+    heading = f"Block 1 of 1{' · Carved L' * is_carved} · Plan {browser.plan_code()}"
     browser.visit(browser.download("Download this guide", "block 1.svg"))
 
     lines = browser.run("""[...document.querySelectorAll("text")].map(line => {
@@ -200,6 +201,32 @@ def check_caption(browser, address, names, title):
         assert is_before, f"{first[0]!r} overlaps {later[0]!r}"
 
 
+def expect_hatch(browser, selector):
+    """Goes by brightness alone, across a cell to keep, a spare one and one that's been cleared."""
+    lines = [[(left + step / 4, 83) for step in range(6, 27)] for left in (392, 360, 328)]
+    seen = browser.colors(selector, BOARD, sum(lines, []))
+    grays = [[sum(seen[point]) / 3 for point in line] for line in lines]
+    kept, spare, cleared = (max(line) - min(line) for line in grays)
+    assert kept < 20 and cleared < 20 and spare > 50, f"contrasts: {kept}, {spare}, {cleared}"
+
+
+def check_spare_wood(browser, address):
+    def rows(width):
+        return ["#" * width + "." * (48 - width)] * 12 + ["." * 48] * 20
+
+    browser.visit(address)
+    ink = {"name": "Gray", "pigment": "#808080", "strength": 100, "rows": rows(4)}
+    browser.store([ink], carved=[{"block": "A", "ink": 0, "rows": rows(8)}])
+    browser.visit(address)
+    browser.click("Carve")
+    expect_hatch(browser, "#guide")
+    guide = browser.download("Download this guide", "block 1.svg")
+    browser.click("Print")
+    for file in [guide, browser.download("Download the schedule", "schedule.html")]:
+        browser.visit(file)
+        expect_hatch(browser, "svg")
+
+
 def main():
     address = serve_site()
     with tempfile.TemporaryDirectory(ignore_cleanup_errors=True) as folder:
@@ -214,6 +241,8 @@ def main():
             for name in ["W" * 22, "藍" * 22, "Dayflower blue, wash ", "Sumi", "M" * 80]:
                 check_caption(browser, address, [f"{name}{i}" for i in range(10, 22)], name * 5)
             check_caption(browser, address, ["W" * 24] * 12, "W" * 60)
+            check_caption(browser, address, ["W" * 24] * 12, "W" * 60, is_carved=True)
+            check_spare_wood(browser, address)
 
 
 main()
