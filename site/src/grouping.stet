@@ -56,6 +56,11 @@ fn place_rest(clashes: Clashes, placed: [Int], used: Int, block_count: Size) -> 
 
   if placed.size == clashes.size { return placed }
 
+  // An ink that clashes with nothing, such as a carved one, does as well on one block as another.
+  if block_count > 0 and clashes_with_none(clashes, placed.size) {
+    return place_rest(clashes, placed + [0], max(used, 1), block_count)
+  }
+
   // Unused blocks are all alike, so only the first of them is tried.
   for block in 0..min(used + 1, block_count) {
     invariant every rival: List<Int> {
@@ -78,6 +83,10 @@ fn place_rest(clashes: Clashes, placed: [Int], used: Int, block_count: Size) -> 
   }
 
   none
+}
+
+fn clashes_with_none(clashes: Clashes, ink: Size) -> Bool {
+  not clashes[ink].has(true) and clashes.all(row => not row[ink])
 }
 
 fn can_join(clashes_with: [Bool], placed: [Int], block: Int) -> Bool {
