@@ -58,6 +58,15 @@ fn place_rest(clashes: Clashes, placed: [Int], used: Int, block_count: Size) -> 
 
   // An ink that clashes with nothing, such as a carved one, does as well on one block as another.
   if block_count > 0 and clashes_with_none(clashes, placed.size) {
+    prove every rival: List<Int> {
+      if solves(clashes, rival, block_count) and begins_with(rival, placed) {
+        not is_dead_end(clashes, placed + [0], block_count)
+      }
+    } by {
+      spec moved = with_ink_on_first(rival, placed.size)
+      prove solves(clashes, moved, block_count) and begins_with(moved, placed + [0])
+    }
+
     return place_rest(clashes, placed + [0], max(used, 1), block_count)
   }
 
@@ -102,4 +111,8 @@ fn can_join(clashes_with: [Bool], placed: [Int], block: Int) -> Bool {
 
 fn with_blocks_swapped(block_of: [Int], one: Int, other: Int) -> List<Int> {
   block_of.map(block => if block == one { other } else if block == other { one } else { block })
+}
+
+fn with_ink_on_first(block_of: [Int], moved: Size) -> List<Int> {
+  List.filled_by(block_of.size, ink => if ink == moved { 0 } else { block_of[ink] })
 }

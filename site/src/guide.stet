@@ -50,10 +50,20 @@ pub spec fn is_reversed(guide: Guide, inks: [Ink]) -> Bool {
     and every i in 0..guide.marks.size { board.is_mirror_image(guide.marks[i], board.marks[i]) }
 }
 
+// It has one face for each of its inks, in the order of their list, and none for an unused ink.
+pub spec fn lists_used_inks(guide: Guide, inks: [Ink]) -> Bool {
+  every i, face in guide.faces {
+    face.ink < inks.size
+      and inks[face.ink].is_used()
+      and every earlier in 0..i { guide.faces[earlier].ink < face.ink }
+  }
+}
+
 // The guide for the inks that `block_of` puts on this block. An unused ink needs no wood.
 pub fn guide_for(inks: [Ink], block_of: [Int], block: Int) -> Guide {
   require block_of.size == inks.size
-  claim is_reversed(result, inks)
+  claim is_reversed(result, inks) and lists_used_inks(result, inks)
+  claim every face in result.faces { block_of[face.ink] == block }
   claim every ink in 0..inks.size {
     result.carries(ink) == (block_of[ink] == block and inks[ink].is_used())
   }

@@ -40,7 +40,9 @@ pub fn begin(hand: Hand, spot: Spot) {
   // A palm or a second finger doesn't take over.
   if @gesture is some(held) and held.hand != hand { return }
   if @tool == :move and wood_of(studio.carved, studio.selected) is some(wood) {
-    return toasts.show("{studio.ink.label()} can't be moved, since it's cut in {studio.block_name(wood.letter)}.")
+    return toasts.show(
+      "{studio.ink.label()} can't be moved, since it's cut in {studio.block_name(wood.letter)}."
+    )
   }
 
   @begun = Gesture {
@@ -61,7 +63,9 @@ pub fn finish(hand: Hand) {
     area = held.stroke.applied_to(ink.area)
     studio.set_ink(held.ink, Ink { ..ink, area })
     if wood_of(studio.carved, held.ink) is some(wood) and not grid.is_within(area, wood.area) {
-      toasts.show("{ink.label()} can only be painted on its own wood, on {studio.block_name(wood.letter)}. The rest of the stroke was dropped.")
+      toasts.show(
+        "{ink.label()} can only be painted on its own wood, on {studio.block_name(wood.letter)}. The rest of the stroke was dropped."
+      )
     }
   }
 

@@ -31,7 +31,12 @@ fn step(plan: Plan, block: Size, design: Design) -> Html {
   (guides, inks) = (plan.guides, design.inks)
   recipe = guides[block].faces.map(face => "{inks[face.ink].label()} {inks[face.ink].strength}%")
   carving = guide_svg(plan, block, design)
-  spare = if guides[block].has_spare() { ", with {guides[block].spare_cells()} to cut away" } else { "" }
+  spare = if guides[block].has_spare() {
+    ", with {guides[block].spare_cells()} to cut away"
+  } else {
+    ""
+  }
+
   printed = picture_svg(picture_of(print(guides[..block + 1], inks)))
   """
     <section>

@@ -2,11 +2,13 @@
 // rules.
 import ./design { Ink, max_inks }
 import ./grouping { Clashes, Grouping }
-import ./guide { Guide, guide_for, is_reversed, print }
+import ./guide { Guide, guide_for, is_reversed, lists_used_inks, print }
 import ./spacing { Distance, are_apart }
 import ./survey { Survey }
-import ./wood { Letter, Wood, is_free, is_sound, spare_wood, wood_of }
-import ./grid
+import ./wood {
+  Letter, Wood, inks_are_apart, is_free, is_not_spare, is_sound, is_spare, spare_wood, wood_of,
+}
+import ./grid { Cell, opposite }
 
 pub table Order  | label: Str {
   lightest_first | "Lightest first"
@@ -34,9 +36,56 @@ pub spec fn is_allowed(
   }
 }
 
+pub spec fn keeps_apart(guide: Guide, inks: [Ink], distance: Distance) -> Bool {
+  every later in 0..inks.size {
+    every earlier in 0..later {
+      if guide.carries(later) and guide.carries(earlier) {
+        are_apart(inks[later].area, inks[earlier].area, distance)
+      }
+    }
+  }
+}
+
 pub spec fn carries_each_once(guides: [Guide], inks: [Ink]) -> Bool {
   every ink in 0..inks.size {
     guides.count(guide => guide.carries(ink)) == if inks[ink].is_used() { 1 } else { 0 }
+  }
+}
+
+// A carved block's inks have wood with its letter, and a new block's have none.
+pub spec fn has_its_own_inks(guide: Guide, carved: [Wood]) -> Bool {
+  every face in guide.faces {
+    if guide.letter is some(letter) {
+      any wood in carved { wood.letter == letter and wood.ink == face.ink }
+    } else {
+      every wood in carved { wood.ink != face.ink }
+    }
+  }
+}
+
+// Each of a carved block's inks is printed only where that block has wood for that ink.
+pub spec fn prints_from_wood(guide: Guide, carved: [Wood]) -> Bool {
+  every face in guide.faces {
+    every wood in carved {
+      if wood.ink == face.ink {
+        guide.letter == wood.letter
+          and every cell: Cell { wood.area[cell] or not face.area[opposite(cell)] }
+      }
+    }
+  }
+}
+
+// It has all of its block's spare wood, reversed, and no other.
+pub spec fn shows_its_spare_wood(guide: Guide, inks: [Ink], carved: [Wood]) -> Bool {
+  every cell: Cell {
+    guide.spare[opposite(cell)]
+      == (guide.letter is some(letter) and is_spare(carved, inks, letter, cell))
+  }
+}
+
+pub spec fn spares_no_face(guide: Guide) -> Bool {
+  every face in guide.faces {
+    every cell: Cell { not (face.area[cell] and guide.spare[cell]) }
   }
 }
 
@@ -78,15 +127,7 @@ pub fn separate(
 
   // Two inks share a block only if all their cells are at least the distance apart.
   claim if has_sound_records {
-    every guide in result {
-      every later in 0..survey.inks.size {
-        every earlier in 0..later {
-          if guide.carries(later) and guide.carries(earlier) {
-            are_apart(survey.inks[later].area, survey.inks[earlier].area, distance)
-          }
-        }
-      }
-    }
+    every guide in result { keeps_apart(guide, survey.inks, distance) }
   }
 
   // Printing every guide in order rebuilds the design cell for cell.
@@ -94,6 +135,9 @@ pub fn separate(
 
   // Every guide is reversed, including its alignment marks.
   claim every guide in result { is_reversed(guide, survey.inks) }
+
+  // A guide has one face for each of its inks, in the order of their list.
+  claim every guide in result { lists_used_inks(guide, survey.inks) }
 
   // No ink is on two blocks, which would print it darker than it was painted.
   claim carries_each_once(result, survey.inks)
@@ -104,14 +148,70 @@ pub fn separate(
     every rival: List<Int> { not is_allowed(survey.inks, carved, distance, rival, fewer) }
   }
 
+  // Each carved block is in the plan once, with its letter. Its inks stay, and no other joins them.
+  claim if has_sound_records {
+    every wood in carved { result.count(guide => guide.letter == wood.letter) == 1 }
+  }
+
+  claim every guide in result { has_its_own_inks(guide, carved) }
+
+  // Nobody is asked to put wood back, or to cut away wood that prints.
+  claim if has_sound_records {
+    every guide in result { prints_from_wood(guide, carved) }
+  }
+
+  claim every guide in result { shows_its_spare_wood(guide, survey.inks, carved) }
+  claim if has_sound_records {
+    every guide in result { spares_no_face(guide) }
+  }
+
   // The blocks are in the order that was asked for, and all of a block's inks count toward that.
   claim is_in_order(result, survey.inks, order)
 
-  fresh = grouping.fewest_blocks(among_free_inks(survey.clashes(distance), carved))
-  var guides = guides_for(survey.inks, around_carved(fresh, carved), carved)
+  chosen = choose_blocks(survey, distance, carved)
+  var guides = guides_for(survey.inks, chosen, carved)
   put_in_order(edit guides, survey.inks, order)
   proof rebuilds(guides, survey.inks)
+  prove every guide in guides { has_its_own_inks(guide, carved) } by {
+    keeps_its_inks(guide, survey.inks, chosen.block_of, carved)
+  }
+
+  prove every guide in guides {
+    if has_sound_records {
+      keeps_apart(guide, survey.inks, distance)
+        and prints_from_wood(guide, carved)
+        and spares_no_face(guide)
+    }
+  } by {
+    suits_the_wood(guide, survey.inks, carved, distance)
+    leaves_room_on(guide, survey.inks, chosen.block_of, carved, distance)
+  }
+
+  proof keeps_each_block(guides, survey.inks, carved, distance)
   guides
+}
+
+fn choose_blocks(survey: Survey, distance: Distance, carved: [Wood]) -> Grouping {
+  claim result.block_of.size == survey.inks.size and result.block_count >= max_inks
+  claim every block in result.block_of { 0 <= block < result.block_count }
+  claim follows_letters(result.block_of, carved)
+  claim is_allowed(survey.inks, carved, distance, result.block_of, result.block_count)
+  claim every fewer in 0..result.block_count - max_inks {
+    every rival: List<Int> { not is_allowed(survey.inks, carved, distance, rival, fewer) }
+  }
+
+  around_carved(grouping.fewest_blocks(among_free_inks(survey.clashes(distance), carved)), carved)
+}
+
+// A carved ink is on the block that's kept for its letter, and a free ink is on none of those.
+spec fn follows_letters(block_of: [Int], carved: [Wood]) -> Bool {
+  every ink in 0..block_of.size {
+    if is_free(carved, ink) {
+      block_of[ink] >= max_inks
+    } else {
+      any wood in carved { wood.ink == ink and wood.letter == block_of[ink] }
+    }
+  }
 }
 
 // A carved ink needs no room on a new block.
@@ -141,25 +241,50 @@ fn guides_for(inks: [Ink], chosen: Grouping, carved: [Wood]) -> List<Guide> {
   proved require every block in chosen.block_of { 0 <= block < chosen.block_count }
   proved require chosen.block_of.size == inks.size
   claim carries_each_once(result, inks)
+  claim every guide in result { is_one_block(guide, inks, chosen.block_of) }
+  claim every guide in result { is_reversed(guide, inks) }
+  claim every guide in result { shows_its_spare_wood(guide, inks, carved) }
+  claim every letter: Letter { result.count(guide => guide.letter == letter) <= 1 }
+  claim result.count(guide => guide.letter is none) <= max(chosen.block_count - max_inks, 0)
 
   var guides = List<Guide>()
   for block in 0..chosen.block_count {
+    invariant every letter: Letter {
+      guides.count(guide => guide.letter == letter) <= if letter < block { 1 } else { 0 }
+    }
+
+    invariant guides.count(guide => guide.letter is none) <= max(block - max_inks, 0)
     invariant every ink in 0..inks.size {
       is_done = inks[ink].is_used() and chosen.block_of[ink] < block
       guides.count(guide => guide.carries(ink)) == if is_done { 1 } else { 0 }
     }
 
-    var guide = guide_for(inks, chosen.block_of, block)
-    if guide.faces.is_empty() { continue }
-    if Letter.of(block) is some(letter) {
-      guide.letter = letter
-      guide.spare = grid.mirrored(spare_wood(carved, inks, letter))
-    }
-
-    guides.push(guide)
+    guide = lettered(guide_for(inks, chosen.block_of, block), Letter.of(block), inks, carved)
+    if not guide.faces.is_empty() { guides.push(guide) }
   }
 
   guides
+}
+
+fn lettered(guide: Guide, letter: Letter?, inks: [Ink], carved: [Wood]) -> Guide {
+  claim result.faces == guide.faces and result.marks == guide.marks and result.letter == letter
+  claim shows_its_spare_wood(result, inks, carved)
+
+  spare = if letter is some(written) {
+    grid.mirrored(spare_wood(carved, inks, written))
+  } else {
+    grid.empty_area()
+  }
+
+  Guide { ..guide, letter, spare }
+}
+
+// Its inks are all on one block, and it has that block's letter, if there is one.
+spec fn is_one_block(guide: Guide, inks: [Ink], block_of: [Int]) -> Bool {
+  not guide.faces.is_empty() and lists_used_inks(guide, inks) and every face in guide.faces {
+    block_of[face.ink] == block_of[guide.faces[0].ink]
+      and guide.letter == Letter.of(block_of[face.ink])
+  }
 }
 
 fn put_in_order(edit guides: List<Guide>, inks: [Ink], order: Order) {
@@ -191,5 +316,82 @@ proof fn rebuilds(guides: [Guide], inks: [Ink]) {
   prove every ink in 0..inks.size { print(guides, inks)[ink] == inks[ink] } by {
     prove guides.any(guide => guide.carries(ink)) == inks[ink].is_used()
     prove if not inks[ink].is_used() { inks[ink].wiped() == inks[ink] }
+  }
+}
+
+proof fn keeps_its_inks(guide: Guide, inks: [Ink], block_of: [Int], carved: [Wood]) {
+  require block_of.size == inks.size
+    and is_one_block(guide, inks, block_of)
+    and follows_letters(block_of, carved)
+  claim has_its_own_inks(guide, carved)
+}
+
+proof fn suits_the_wood(guide: Guide, inks: [Ink], carved: [Wood], distance: Distance) {
+  require is_reversed(guide, inks)
+    and has_its_own_inks(guide, carved)
+    and shows_its_spare_wood(guide, inks, carved)
+  claim if is_sound(carved, inks, distance) {
+    prints_from_wood(guide, carved) and spares_no_face(guide)
+  }
+
+  if is_sound(carved, inks, distance) {
+    prove prints_from_wood(guide, carved)
+    prove every face in guide.faces {
+      every cell: Cell { not (face.area[cell] and guide.spare[cell]) }
+    } by {
+      prove opposite(opposite(cell)) == cell
+      prove face.area[cell] == inks[face.ink].area[opposite(cell)]
+      prove if guide.letter is some(letter) and face.area[cell] {
+        not is_spare(carved, inks, letter, opposite(cell))
+      } by {
+        if guide.letter is some(letter) {
+          is_not_spare(carved, inks, distance, letter, face.ink, opposite(cell))
+        }
+      }
+    }
+  }
+}
+
+proof fn leaves_room_on(
+  guide: Guide,
+  inks: [Ink],
+  block_of: [Int],
+  carved: [Wood],
+  distance: Distance,
+) {
+  require is_one_block(guide, inks, block_of) and has_its_own_inks(guide, carved)
+  require any count: Int { is_allowed(inks, carved, distance, block_of, count) }
+  claim if is_sound(carved, inks, distance) { keeps_apart(guide, inks, distance) }
+
+  if is_sound(carved, inks, distance) and guide.letter is some(letter) {
+    prove every later in 0..inks.size {
+      every earlier in 0..later {
+        if guide.carries(later) and guide.carries(earlier) {
+          are_apart(inks[later].area, inks[earlier].area, distance)
+        }
+      }
+    } by {
+      inks_are_apart(carved, inks, distance, letter, later, earlier)
+    }
+  }
+}
+
+proof fn keeps_each_block(guides: [Guide], inks: [Ink], carved: [Wood], distance: Distance) {
+  require carries_each_once(guides, inks)
+  require every letter: Letter { guides.count(guide => guide.letter == letter) <= 1 }
+  require not is_sound(carved, inks, distance)
+    or every guide in guides { prints_from_wood(guide, carved) }
+  claim if is_sound(carved, inks, distance) {
+    every wood in carved { guides.count(guide => guide.letter == wood.letter) == 1 }
+  }
+
+  if is_sound(carved, inks, distance) {
+    prove every wood in carved {
+      if wood.prints(inks) {
+        any guide in guides { guide.letter == wood.letter }
+      }
+    } by {
+      prove wood.ink is some(ink) and any guide in guides { guide.carries(ink) }
+    }
   }
 }

@@ -70,7 +70,9 @@ fn block_with(letter: Letter) -> Size {
 }
 
 // How a sentence names a carved block.
-pub fn block_name(letter: Letter) -> Text { "block {block_with(letter) + 1} ({wood.label(letter)})" }
+pub fn block_name(letter: Letter) -> Text {
+  "block {block_with(letter) + 1} ({wood.label(letter)})"
+}
 
 fn read_saved(text: Str) -> SavedStudy? {
   saved = try json.try_decode<SavedStudy>(text)
@@ -139,7 +141,9 @@ pub fn remove_ink(position: Size) {
 }
 
 fn explain(refusal: NothingToPrint) {
-  toasts.show("That would leave {block_name(refusal.letter)} with nothing to print. Release the block first, in Carve.")
+  toasts.show(
+    "That would leave {block_name(refusal.letter)} with nothing to print. Release the block first, in Carve."
+  )
 }
 
 pub fn set_title(title: Str) { change(@study.with_title(title), :title) }

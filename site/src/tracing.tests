@@ -219,7 +219,8 @@ pub fn cells_hatched(path: Str) -> Area {
   var area = List.filled(48 * 32, false)
   for strokes in moves_in(path).chunks(3) {
     [left, bottom, _, _] = numbers_in(strokes[1].replace("l", " ")) else panic("not a line")
-    expect strokes == ["{left} {bottom - 4}l4 -4", "{left} {bottom}l8 -8", "{left + 4} {bottom}l4 -4"]
+    expect strokes
+      == ["{left} {bottom - 4}l4 -4", "{left} {bottom}l8 -8", "{left + 4} {bottom}l4 -4"]
     area[line_at(bottom - 8, 31) * 48 + line_at(left, 47)] = true
   }
 

@@ -22,7 +22,9 @@ pub fn label(letter: Letter) -> Text { "Carved {letter_name(letter)}" }
 // The first letter that no block has.
 pub fn next_letter(carved: [Wood]) -> Letter {
   claim every wood in carved { wood.letter != result }
-  claim every earlier in 0..result { any wood in carved { wood.letter == earlier } }
+  claim every earlier in 0..result {
+    any wood in carved { wood.letter == earlier }
+  }
 
   for letter in 0..max_inks {
     if carved.all(wood => wood.letter != letter) { return letter }
@@ -44,10 +46,37 @@ pub fn Wood.prints(self, inks: [Ink]) -> Bool {
   @ink is some(position) and position < inks.size and inks[position].is_used()
 }
 
-// What's left of it once the spare wood has been cut away.
-pub fn Wood.trimmed(self, inks: [Ink]) -> Wood? {
-  ink = inks[try @ink]
-  if ink.is_used() { Wood { ..self, area: ink.area } } else { none }
+// The records, once one block's spare wood has been cut away.
+pub fn trimmed(carved: [Wood], inks: [Ink], letter: Letter) -> List<Wood> {
+  claim every distance: Distance {
+    if is_sound(carved, inks, distance) { is_sound(result, inks, distance) }
+  }
+
+  shrunk = carved.map(wood => if wood.letter == letter { wood.without_spare(inks) } else { wood })
+  kept = shrunk.filter(wood => wood.area.has(true))
+  prove every distance: Distance {
+    if is_sound(carved, inks, distance) { is_sound(kept, inks, distance) }
+  } by {
+    prove every i, wood in shrunk { grid.is_within(wood.area, carved[i].area) }
+    prove keeps_distance(shrunk, distance)
+    prove keeps_distance(kept, distance)
+    prove fits_inks(kept, inks)
+    prove every wood in shrunk {
+      if wood.prints(inks) { kept.has(wood) }
+    }
+
+    prove has_no_blank_block(shrunk, inks)
+    prove has_no_blank_block(kept, inks)
+  }
+
+  kept
+}
+
+fn Wood.without_spare(self, inks: [Ink]) -> Wood {
+  Wood {
+    ..self,
+    area: if @ink is some(position) { inks[position].area } else { grid.empty_area() },
+  }
 }
 
 // The wood on this block that no longer prints.
@@ -59,7 +88,9 @@ pub fn spare_wood(carved: [Wood], inks: [Ink], letter: Letter) -> Area {
 }
 
 pub spec fn is_spare(carved: [Wood], inks: [Ink], letter: Letter, cell: Cell) -> Bool {
-  any wood in carved { wood.letter == letter and wood.area[cell] and not wood.is_painted(inks, cell) }
+  any wood in carved {
+    wood.letter == letter and wood.area[cell] and not wood.is_painted(inks, cell)
+  }
 }
 
 // A block that has nothing to print, if there is one.
@@ -67,7 +98,9 @@ pub fn blank_block(carved: [Wood], inks: [Ink]) -> Letter? {
   claim (result is none) == has_no_blank_block(carved, inks)
 
   for wood in carved {
-    if not carved.any(other => other.letter == wood.letter and other.prints(inks)) { return wood.letter }
+    if not carved.any(other => other.letter == wood.letter and other.prints(inks)) {
+      return wood.letter
+    }
   }
 
   none
@@ -80,8 +113,23 @@ pub fn greatest_distance(carved: [Wood]) -> Int {
 
   var greatest = max_distance
   for later, wood in carved {
-    for other in carved[..later] {
-      if wood.letter == other.letter { greatest = min(greatest, room_between(wood.area, other.area)) }
+    invariant 0 <= greatest <= max_distance
+    invariant every distance: Distance {
+      (distance <= greatest) == keeps_distance(carved[..later], distance)
+    }
+
+    for earlier, other in carved[..later] {
+      invariant 0 <= greatest <= max_distance
+      invariant every distance: Distance {
+        (distance <= greatest)
+          == (keeps_distance(carved[..later], distance) and every i in 0..earlier {
+            if wood.letter == carved[i].letter { are_apart(wood.area, carved[i].area, distance) }
+          })
+      }
+
+      if wood.letter == other.letter {
+        greatest = min(greatest, room_between(wood.area, other.area))
+      }
     }
   }
 
@@ -92,7 +140,9 @@ pub fn greatest_distance(carved: [Wood]) -> Int {
 pub fn blocks_in_the_way(carved: [Wood], distance: Distance) -> List<Letter> {
   var found = List<Letter>()
   for letter in 0..max_inks {
-    if greatest_distance(carved.filter(wood => wood.letter == letter)) < distance { found.push(letter) }
+    if greatest_distance(carved.filter(wood => wood.letter == letter)) < distance {
+      found.push(letter)
+    }
   }
 
   found
@@ -132,11 +182,12 @@ pub spec fn is_sound(carved: [Wood], inks: [Ink], distance: Distance) -> Bool {
 // A carved ink has one record, and is painted only on its wood. No record is empty.
 pub spec fn fits_inks(carved: [Wood], inks: [Ink]) -> Bool {
   every i, wood in carved {
-    wood.area.has(true) and if wood.ink is some(position) {
-      position < inks.size
-        and grid.is_within(inks[position].area, wood.area)
-        and every earlier in 0..i { carved[earlier].ink != position }
-    }
+    wood.area.has(true)
+      and if wood.ink is some(position) {
+        position < inks.size
+          and grid.is_within(inks[position].area, wood.area)
+          and every earlier in 0..i { carved[earlier].ink != position }
+      }
   }
 }
 
@@ -155,4 +206,56 @@ pub spec fn keeps_distance(carved: [Wood], distance: Distance) -> Bool {
       }
     }
   }
+}
+
+pub spec fn is_on_block(carved: [Wood], letter: Letter, ink: Size) -> Bool {
+  any wood in carved { wood.letter == letter and wood.ink == ink }
+}
+
+// Two inks on a carved block are as far apart as their wood is, or farther.
+pub proof fn inks_are_apart(
+  carved: [Wood],
+  inks: [Ink],
+  distance: Distance,
+  letter: Letter,
+  one: Size,
+  other: Size,
+) {
+  require is_sound(carved, inks, distance)
+  claim if one != other
+      and is_on_block(carved, letter, one)
+      and is_on_block(carved, letter, other) {
+    are_apart(inks[one].area, inks[other].area, distance)
+  }
+
+  prove every first in carved {
+    every second in carved {
+      if one != other
+          and first.letter == second.letter
+          and first.ink == one
+          and second.ink == other {
+        are_apart(inks[one].area, inks[other].area, distance)
+      }
+    }
+  } by {
+    spacing.either_way(first.area, second.area, distance)
+    prove are_apart(first.area, second.area, distance)
+  }
+}
+
+// A cell that prints is no other ink's wood on that block, so it's never to be cut away.
+pub proof fn is_not_spare(
+  carved: [Wood],
+  inks: [Ink],
+  distance: Distance,
+  letter: Letter,
+  ink: Size,
+  cell: Cell,
+) {
+  require is_sound(carved, inks, distance)
+  claim if is_on_block(carved, letter, ink) and inks[ink].area[cell] {
+    not is_spare(carved, inks, letter, cell)
+  }
+
+  prove spacing.squared_gap(cell, cell) == 0
 }
