@@ -1,14 +1,12 @@
 // Turns a design into carving guides, in printing order. The claims of `separate` are the spec's
 // rules.
 import ./design { Ink, max_inks }
+import ./grid { Cell, opposite }
 import ./grouping { Clashes, Grouping }
 import ./guide { Guide, guide_for, is_reversed, lists_used_inks, print }
 import ./spacing { Distance, are_apart }
 import ./survey { Survey }
-import ./wood {
-  Letter, Wood, inks_are_apart, is_free, is_not_spare, is_sound, is_spare, spare_wood, wood_of,
-}
-import ./grid { Cell, opposite }
+import ./wood { Letter, Wood, inks_are_apart, is_free, is_sound, is_spare, spare_wood, wood_of }
 
 pub table Order  | label: Str {
   lightest_first | "Lightest first"
@@ -172,9 +170,7 @@ pub fn separate(
   var guides = guides_for(survey.inks, chosen, carved)
   put_in_order(edit guides, survey.inks, order)
   proof rebuilds(guides, survey.inks)
-  prove every guide in guides { has_its_own_inks(guide, carved) } by {
-    keeps_its_inks(guide, survey.inks, chosen.block_of, carved)
-  }
+  prove every guide in guides { has_its_own_inks(guide, carved) }
 
   prove every guide in guides {
     if has_sound_records {
@@ -293,6 +289,11 @@ fn put_in_order(edit guides: List<Guide>, inks: [Ink], order: Order) {
 
   // A tie goes by the list of inks, so that marking a block doesn't move it.
   guides.sort_by(guide => (rank(guide, inks, order), guide.faces[0].ink))
+  prove every later in 0..guides.size {
+    every earlier in 0..later {
+      rank(guides[earlier], inks, order) <= rank(guides[later], inks, order)
+    }
+  }
 }
 
 // The lowest is printed first. A block counts as being as dark as its darkest ink.
@@ -319,13 +320,7 @@ proof fn rebuilds(guides: [Guide], inks: [Ink]) {
   }
 }
 
-proof fn keeps_its_inks(guide: Guide, inks: [Ink], block_of: [Int], carved: [Wood]) {
-  require block_of.size == inks.size
-    and is_one_block(guide, inks, block_of)
-    and follows_letters(block_of, carved)
-  claim has_its_own_inks(guide, carved)
-}
-
+// A true guide, with its own inks and spare wood, asks nothing impossible of the carver.
 proof fn suits_the_wood(guide: Guide, inks: [Ink], carved: [Wood], distance: Distance) {
   require is_reversed(guide, inks)
     and has_its_own_inks(guide, carved)
@@ -336,6 +331,8 @@ proof fn suits_the_wood(guide: Guide, inks: [Ink], carved: [Wood], distance: Dis
 
   if is_sound(carved, inks, distance) {
     prove prints_from_wood(guide, carved)
+
+    // A cell that prints is no other ink's wood on that block, since those keep the distance.
     prove every face in guide.faces {
       every cell: Cell { not (face.area[cell] and guide.spare[cell]) }
     } by {
@@ -343,15 +340,12 @@ proof fn suits_the_wood(guide: Guide, inks: [Ink], carved: [Wood], distance: Dis
       prove face.area[cell] == inks[face.ink].area[opposite(cell)]
       prove if guide.letter is some(letter) and face.area[cell] {
         not is_spare(carved, inks, letter, opposite(cell))
-      } by {
-        if guide.letter is some(letter) {
-          is_not_spare(carved, inks, distance, letter, face.ink, opposite(cell))
-        }
       }
     }
   }
 }
 
+// On a new block that's the search's doing, and on a carved one it's the wood's.
 proof fn leaves_room_on(
   guide: Guide,
   inks: [Ink],
@@ -376,6 +370,7 @@ proof fn leaves_room_on(
   }
 }
 
+// Each carved block prints some ink, and the guide that has that ink has its letter.
 proof fn keeps_each_block(guides: [Guide], inks: [Ink], carved: [Wood], distance: Distance) {
   require carries_each_once(guides, inks)
   require every letter: Letter { guides.count(guide => guide.letter == letter) <= 1 }
@@ -390,8 +385,6 @@ proof fn keeps_each_block(guides: [Guide], inks: [Ink], carved: [Wood], distance
       if wood.prints(inks) {
         any guide in guides { guide.letter == wood.letter }
       }
-    } by {
-      prove wood.ink is some(ink) and any guide in guides { guide.carries(ink) }
     }
   }
 }

@@ -133,11 +133,3 @@ pub proof fn apart_by_any_measure(
   claim not (-1 <= across <= 1 and -1 <= down <= 1)
   claim across * across + down * down >= distance * distance
 }
-
-pub proof fn either_way(one: Area, other: Area, distance: Distance) {
-  claim are_apart(one, other, distance) == are_apart(other, one, distance)
-
-  prove every from: Cell {
-    every to: Cell { squared_gap(from, to) == squared_gap(to, from) }
-  }
-}

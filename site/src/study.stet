@@ -1,7 +1,7 @@
 // A study, and the changes that have to respect its carved blocks.
 import ./design { Design, Ink, Inks }
 import ./grid { Area, Cell }
-import ./separation { Order, separate }
+import ./separation { Order, keeps_apart, separate }
 import ./spacing { Distance, are_apart }
 import ./survey { Survey }
 import ./wood {
@@ -54,7 +54,7 @@ pub fn Study.marked(self, block: Size) -> Study {
 
   letter = next_letter(@carved)
   added = guide.faces.map(face => Wood { letter, ink: face.ink, area: inks[face.ink].area })
-  prove separation.keeps_apart(guide, inks, @distance)
+  prove keeps_apart(guide, inks, @distance)
   prove every later in 0..added.size {
     every earlier in 0..later { are_apart(added[later].area, added[earlier].area, @distance) }
   } by {
@@ -173,12 +173,13 @@ fn after_removal(ink: Size?, removed: Size) -> Size? {
 
 // No block is lost, and no wood is put back.
 spec fn keeps_blocks(after: [Wood], before: [Wood]) -> Bool {
-  (every wood in before {
+  has_each_letter = every wood in before {
     any kept in after { kept.letter == wood.letter }
-  })
-    and every kept in after {
-      any wood in before {
-        (wood.letter, wood.ink) == (kept.letter, kept.ink) and grid.is_within(kept.area, wood.area)
-      }
+  }
+
+  has_each_letter and every kept in after {
+    any wood in before {
+      (wood.letter, wood.ink) == (kept.letter, kept.ink) and grid.is_within(kept.area, wood.area)
     }
+  }
 }

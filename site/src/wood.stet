@@ -113,13 +113,7 @@ pub fn greatest_distance(carved: [Wood]) -> Int {
 
   var greatest = max_distance
   for later, wood in carved {
-    invariant 0 <= greatest <= max_distance
-    invariant every distance: Distance {
-      (distance <= greatest) == keeps_distance(carved[..later], distance)
-    }
-
     for earlier, other in carved[..later] {
-      invariant 0 <= greatest <= max_distance
       invariant every distance: Distance {
         (distance <= greatest)
           == (keeps_distance(carved[..later], distance) and every i in 0..earlier {
@@ -227,35 +221,4 @@ pub proof fn inks_are_apart(
       and is_on_block(carved, letter, other) {
     are_apart(inks[one].area, inks[other].area, distance)
   }
-
-  prove every first in carved {
-    every second in carved {
-      if one != other
-          and first.letter == second.letter
-          and first.ink == one
-          and second.ink == other {
-        are_apart(inks[one].area, inks[other].area, distance)
-      }
-    }
-  } by {
-    spacing.either_way(first.area, second.area, distance)
-    prove are_apart(first.area, second.area, distance)
-  }
-}
-
-// A cell that prints is no other ink's wood on that block, so it's never to be cut away.
-pub proof fn is_not_spare(
-  carved: [Wood],
-  inks: [Ink],
-  distance: Distance,
-  letter: Letter,
-  ink: Size,
-  cell: Cell,
-) {
-  require is_sound(carved, inks, distance)
-  claim if is_on_block(carved, letter, ink) and inks[ink].area[cell] {
-    not is_spare(carved, inks, letter, cell)
-  }
-
-  prove spacing.squared_gap(cell, cell) == 0
 }
