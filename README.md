@@ -1,6 +1,6 @@
 # Woodblock Color Separator
 
-Every block of a woodblock print takes days to carve, but inks that lie far enough apart can be brushed on the same one. On this page you paint a study in up to 12 transparent inks, on 48 × 32 cells, and it's sorted onto as few blocks as the distance that you choose allows.
+Every block of a woodblock print takes days to carve, but inks that lie far enough apart can be brushed on the same one. On this page you paint a study in up to 12 transparent inks, on 48 × 32 cells, and it's sorted onto as few blocks as the distance that you choose allows. Mark the blocks that you've carved, and the rest are planned around them.
 
 It runs in the browser, with no server. It's written in Stet, whose pages are experimental, and has only been tried in Chromium.
 
@@ -12,10 +12,10 @@ It runs in the browser, with no server. It's written in Stet, whose pages are ex
 
 ## Using it
 
-Set the **distance** in the panel of blocks. Its bars show how many blocks each distance would take.
+Set the **distance** in the panel of blocks. Its bars show how many blocks each distance would take, carved and new together.
 
 - **Paint** with a pointer, a finger, or Space and the arrow keys. Overlap inks to mix them. Under the sheet is the gap from the ink in hand to each of the others, and pointing at one shows where they come closest. The keys B, E, R, O, F and M pick the tools, Ctrl+Z undoes, and Escape drops a stroke.
-- **Carve** shows each block's reversed guide, and downloads it as a full-size SVG, or all of them as one file for A4.
+- **Carve** shows each block's reversed guide, and downloads it as a full-size SVG, or all of them as one file for A4. It's also where a block is marked as carved.
 - **Print** shows the printing order and the picture after each impression, and downloads them as a schedule for the workshop.
 - **Slip** moves one impression by up to 6 mm each way, and measures the bare paper, wrong color and stray ink.
 - **Studies** has a blank sheet and three samples, and saves and opens files. The browser keeps the study that's open, and the last 12 that others were opened over, even if it crashes. An untouched sample isn't counted. Undo goes back 200 steps, and is cleared by a reload or by a change in another tab. Changes to one field are a single step until you pause for a second.
@@ -37,8 +37,9 @@ In Carve, "Mark as carved" records a block's inks, and each one's area as its wo
 A change of distance, order, color or painting can regroup or renumber the blocks. So each plan has a code of eight capitals and digits, such as TJ3RCHM9, and **guides with one code, numbered from 1 to the last, rebuild the design cell for cell.**
 
 - It's in each downloaded guide's caption, with the title and "Block 2 of 5". It's also in the panel of blocks, at the head of the schedule, and in the file name of each guide, picture and schedule. A blank sheet has none.
-- It depends only on what's carved: the blocks' order, and the separate area of each ink on each block. So it's the same in any browser, on any day.
+- It depends only on what the blocks print: their order, and the separate area of each ink on each block. So it's the same in any browser, on any day.
 - Two different carvings have the same code by a chance of **1 in 110 billion** (24⁸). It's taken from a SHA-256 hash, and written in 23456789ACEFHJKMNPRTVWXY, which leaves out the look-alikes.
+- A carved block fits each later plan, whatever its code, once its spare wood is cut away. Letters and spare wood aren't in the code, so an older guide with the same code may show others.
 - It doesn't vouch for names or colors. If an ink is renamed, or two inks with the very same area trade blocks, older guides still carve the right blocks but may name the wrong ink. Print by the latest schedule.
 
 ### Guides for A4
@@ -50,21 +51,25 @@ A single guide is 448 × 320 mm, which is larger than A3. Saved as a PDF, it has
 - Each block has four landscape pages, even if one is empty: upper left, upper right, lower left and lower right, as the reversed guide is seen. The blocks are in printing order, and there are no other pages.
 - A page shows its quarter and 8 mm past each inner edge, which is 232 × 168 mm. Everything is at least 10 mm from the paper's edges.
 - Thin crosses lie along each seam. They're diagonal, which no cut is. Trim a page's margin, and lay its crosses over its neighbor's against the light.
-- Outside the drawing are the title, "Block 2 of 5", the code, the quarter's name, "Already reversed" and a line of 100 mm. Measure that before carving, since a print dialog can still be set to scale.
+- Outside the drawing are the title, "Block 2 of 5", any letter, the code, the quarter's name, a note on any hatching, "Already reversed" and a line of 100 mm. Measure that before carving, since a print dialog can still be set to scale.
 
 ## The rules that it keeps
 
-These are proved for every design, distance and order, as claims of `separate` in [separation.stet](site/src/separation.stet).
+These are proved for every design, distance and order, whatever is carved, as claims of `separate` in [separation.stet](site/src/separation.stet). Rules 1, 7 and 8 rest on the records being sound, which is proved of every study in [study.stet](site/src/study.stet).
 
 1. Two inks share a block only if all their cells are at least the chosen distance apart. So they never overlap or touch.
 2. Printing every guide in order puts each ink on just the cells where it was painted.
 3. Every guide is reversed from left to right, including its alignment marks.
-4. Each painted ink is on exactly one block, and an unused ink is on none. No block is blank.
+4. Each painted ink is on exactly one block, and no block prints an unused ink. No block is blank.
 5. No grouping that keeps the distance and the carved blocks needs fewer new ones, given that an ink isn't split between blocks.
-6. The blocks are in the order that was chosen, and all of a block's inks count toward its place.
+6. The blocks are in the order that was chosen, and all the inks that a block prints count toward its place.
+7. Each carved block is in the plan once, with its letter. Its inks stay on it, no other joins them, and each prints only where it has wood.
+8. A guide has just its own block's spare wood, reversed, and none of that is a cell that prints.
 
 These are proved too:
 
+- A study's records are always sound: a carved ink is on one block and within its wood, each carved block prints something, and two inks' wood on a block keeps the distance, even if it's spare. Records from a file are checked against just those rules ([wood.stet](site/src/wood.stet)).
+- Of the changes to a study, only releasing drops a carved block, and none adds to its wood. "Cuts are done" leaves that block no spare wood, and frees no ink that prints. A stroke loses just the cells that are off its ink's wood, and a distance is taken just when the wood allows it ([study.stet](site/src/study.stet)).
 - The distance in rules 1 and 5 is what a ruler finds on the board: the shortest line between two cells' 8 mm squares. There's as much room on the reversed block ([ruler.stet](site/src/ruler.stet)).
 - The L meets the sheet's two edges at their corner, and the stop meets the far half of its long edge. Reversed or not, each mark is on the wood, outside the sheet, and at least 16 mm from every cell ([board.stet](site/src/board.stet)).
 - Each cell of a picture is the paper under one coat of each of its inks, and is no lighter than any of them alone ([design.stet](site/src/design.stet)). A coat never lightens what's under it.
@@ -83,10 +88,12 @@ They end at lists of rectangles, cuts, colors and studies, and say nothing of a 
 | That each screen and download has the right guide or picture | [workshop.tests](site/src/workshop.tests) carves three studies from their downloads, and checks rules 1 to 4 on those blocks. It compares them with each guide and impression on the screen and in the schedule. |
 | That no style turns or hides a drawing, and that the files open and print at full size | [test/pixels.py](test/pixels.py) looks at one study's pixels in Chromium: on a dark phone, on a light desktop, and in the downloaded guide, picture and schedule. |
 | That each guide has its own plan's code, and that codes stay the same | [guide_sets.tests](site/src/guide_sets.tests) edits generated studies, and compares their guides' captions with what they print. Four codes are fixed, from a separate program. The chance of a match rests on SHA-256. |
-| That the pages for A4 are the guide, in order, at full size | Files for generated designs are compared with the single guides. [test/paper.py](test/paper.py) prints six studies to PDF on both papers, measures every page, and joins the pages at their crosses. No real printer has been tried. |
+| That the pages for A4 are the guide, in order, at full size | Files for generated designs are compared with the single guides. [test/paper.py](test/paper.py) prints seven studies to PDF on both papers, measures every page, and joins the pages at their crosses. No real printer has been tried. |
 | The color that one coat makes, and how dark an ink looks, which rule 6 goes by | Examples, and a comparison with exact filters for up to 12 coats. |
 | The slip preview | A count of every square millimeter, and where each ink lands in generated designs. |
-| Saving and opening files | Generated studies are read back, and damaged ones are refused. |
+| That marking changes no grouping, number or code, which letter a block takes, and when a change is refused | [study.tests](site/src/study.tests) takes generated steps in a study and in a plain model, and compares their plans after each. The page is tested by examples. |
+| That spare wood is hatched and counted, and is in no picture or slip | [spare_wood.tests](site/src/spare_wood.tests) reads each screen and download back. The scripts find the hatching by brightness alone, and on the printed pages. |
+| Saving and opening files | Generated studies are read back, carved blocks included, and damaged ones are refused. |
 | That the open study and the replaced ones are kept | A study is replaced in each way, from either of two tabs, and opened again after a reload. [test/crash.py](test/crash.py) kills Chromium and starts it again. |
 | The figures on the page, the shapes that the tools paint, and Undo | Examples. |
 
@@ -101,9 +108,12 @@ A study from a file or from the browser's storage is checked as it's read, and r
 - **Distance** is the bare wood between two cells, in a straight line from edge to edge. It's from 1 to 12 cells, and a gap of exactly the distance is enough.
 - **An impression** prints all of one block's inks together, so they slip together too.
 - **The order** is lightest first, darkest first or smallest area first. A block is as dark as its darkest ink. Blocks are numbered in printing order, so a change of order or color can renumber them.
+- **A carved ink that's wholly erased** is listed with its block until the cuts are done, but isn't named on the guide, since it prints nothing.
+- **Blocks that tie** in the order go by the first ink that each prints, in the list of inks.
+- **A file's records** have letters from A to L, and the wood of at most 12 inks to a block, since the page can make no others.
 - **Inks mix** as colored filters do, so every order ends in the same picture. Real pigments will differ somewhat.
 - **A slip** is given as where the impression lands on the finished print.
-- **A downloaded guide** has a caption in its margin that isn't reversed or carved. It shows which side is up, names the study, the block, the plan and the inks, and says how to check the size. A title is shortened if it has over 60 characters, or is too wide for an A4 page. A character that SVG forbids in an ink's name is shown there as �.
+- **A downloaded guide** has a caption in its margin that isn't reversed or carved. It shows which side is up, names the study, the block, the plan and the inks, counts any spare wood, and says how to check the size. A title is shortened if it has over 60 characters, or is too wide for an A4 page. A character that SVG forbids in an ink's name is shown there as �.
 
 ## The code
 
@@ -111,7 +121,7 @@ All of it is in site/src, with each file's tests beside it. The tests share sket
 
 | | Files |
 |-|-|
-| The rules | grid, color, design, spacing, ruler, survey, grouping, board, guide, separation, plan, quarters, slip, stroke |
+| The rules | grid, color, design, spacing, ruler, survey, grouping, board, guide, wood, separation, study, plan, quarters, slip, stroke |
 | Drawings, files and data | shapes, svg_files, a4_guides, schedule, study_file, downloads, samples, pigments |
 | The state | studio, drawer, painter, stages, keys |
 | The views | app, the four `_stage` files, the two `_panel` files, easel, neighbors, sheet, block, slip_table, studies, shield |
