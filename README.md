@@ -20,6 +20,16 @@ Set the **distance** in the panel of blocks. Its bars show how many blocks each 
 - **Slip** moves one impression by up to 6 mm each way, and measures the bare paper, wrong color and stray ink.
 - **Studies** has a blank sheet and three samples, and saves and opens files. The browser keeps the study that's open, and the last 12 that others were opened over, even if it crashes. An untouched sample isn't counted. Undo goes back 200 steps, and is cleared by a reload or by a change in another tab. Changes to one field are a single step until you pause for a second.
 
+### Merging inks
+
+Giving up a shade can save a block. In Paint, take the ink to give up, press "Merge into…" under its fields, and choose another from the list. **The chosen ink is then on exactly the cells that had either ink, and every other ink is as it was.**
+
+- The chosen ink keeps its name, pigment and strength, and is then in hand. A cell that had both gets one coat. The other ink leaves the list, and the rest keep their order.
+- Either ink may be unused. The blocks are sorted afresh, so a merge may also cost one.
+- It happens whole or not at all, with no question asked, and is one step of Undo.
+- A carved ink can take over only cells that are on its own wood, spare or not. If any cell is off it, the merge is refused whole, and the page names the block to release.
+- A carved ink that's merged away leaves all its wood as spare, as if it were removed. That's refused if its block would have nothing to print.
+
 ### Carved blocks
 
 In Carve, "Mark as carved" records a block's inks, and each one's area as its wood. That changes no grouping, number or code. **Until you release it or undo the marking, the block stays in the plan with its letter, and prints each ink only where that ink has wood.**
@@ -109,6 +119,7 @@ A study from a file or from the browser's storage is checked as it's read, and r
 - **An impression** prints all of one block's inks together, so they slip together too.
 - **The order** is lightest first, darkest first or smallest area first. A block is as dark as its darkest ink. Blocks are numbered in printing order, so a change of order or color can renumber them.
 - **A carved ink that's wholly erased** is listed with its block until the cuts are done, but isn't named on the guide, since it prints nothing.
+- **Two inks on one carved block** can't be merged until it's released, since each prints only on its own wood. The exception is giving up one that's wholly erased. One brush could ink both areas, so whether the wood should pass to the chosen ink is a question for the owner.
 - **Blocks that tie** in the order go by the first ink that each prints, in the list of inks.
 - **A file's records** have letters from A to L, and the wood of at most 12 inks to a block, since the page can make no others.
 - **Inks mix** as colored filters do, so every order ends in the same picture. Real pigments will differ somewhat.
