@@ -21,6 +21,9 @@ pub type Study {
 // A change would have left this carved block with nothing to print.
 pub data NothingToPrint { letter: Letter }
 
+// A merge would have put an ink of this carved block where it has no wood.
+pub data OffWood { letter: Letter }
+
 pub fn Study.new(design: Design, distance: Distance = 3, order: Order = :lightest_first) -> Study {
   Study { design, distance, order, carved: [] }
 }
@@ -165,8 +168,22 @@ pub fn Study.without_ink(self, position: Size) -> Study? {
   Study { ..self, design: Design { ..@design, inks }, carved }
 }
 
+// The chosen ink takes over the cells of the one that's given up, which is then removed. A stroke
+// can lose the cells that are off a carved ink's wood, but a merge is whole or not at all.
+pub fn Study.merged(self, given_up: Size, chosen: Size) -> Study {
+  require given_up != chosen
+
+  (lost, kept) = (@design.inks[given_up], @design.inks[chosen])
+  if wood_of(@carved, chosen) is some(own) and not grid.is_within(lost.area, own.area) {
+    fail OffWood { letter: own.letter }
+  }
+
+  area = grid.area_where(cell => kept.area[cell] or lost.area[cell])
+  @with_ink(chosen, Ink { ..kept, area }).without_ink(given_up) else panic("there were two inks")
+}
+
 // Where an ink is in the list, once another has been taken out.
-fn after_removal(ink: Size?, removed: Size) -> Size? {
+pub fn after_removal(ink: Size?, removed: Size) -> Size? {
   position = try ink
   if position == removed { none } else if position < removed { position } else { position - 1 }
 }

@@ -1,5 +1,5 @@
 import ./guide { Guide, print }
-import ./sketches { dots, ink }
+import ./sketches { Doodle, dots, ink, inks_of }
 import ./study_file
 
 // The model has one row of eight spots, two columns apart, so that inks often meet.
@@ -15,6 +15,7 @@ type Step =
   | erase(Pick, Pick)
   | add(Spot)
   | remove(Pick)
+  | merge(Pick, Pick)
   | distance(Near)
   | order(Order)
 
@@ -119,6 +120,16 @@ fn take_step(edit model: Model, study: Study, step: Step, new_name: Str) -> Stud
       if inks.size > 1 { _ = model.painted.swap_remove(inks[pick % inks.size].name) }
       study.without_ink(pick % inks.size) else study
     }
+    :merge(pick, other) => {
+      (given_up, chosen) = (pick % inks.size, other % inks.size)
+      if given_up == chosen { return study }
+      for column in model.printed(inks[given_up].name) {
+        model.painted[inks[chosen].name].add(column)
+      }
+
+      _ = model.painted.swap_remove(inks[given_up].name)
+      study.merged(given_up, chosen)
+    }
     :distance(distance) => {
       model.distance = distance
       while not model.is_possible() { model.distance -= 1 }
@@ -174,11 +185,34 @@ test "whatever is done to a study, its carved blocks agree with a plain model" (
   for i, step in [Step.mark(first)] + steps {
     before = copy model
     study = take_step(edit model, study, step, "Added {i}") catch refusal {
-      expect model.blocks[refusal.letter].all((name, _) => model.printed(name).is_empty())
+      match refusal {
+        NothingToPrint(blank) => {
+          expect model.blocks[blank.letter].all((name, _) => model.printed(name).is_empty())
+        }
+        OffWood(off) => {
+          expect model.blocks[off.letter].any(
+            (name, wood) => model.printed(name).any(column => not wood.has(column))
+          )
+        }
+      }
+
       model = before
       continue
     }
 
     expect_alike(model, study)
   }
+}
+
+test "with nothing carved, any ink merges into any other" (doodle: Doodle, one: Pick, other: Pick) {
+  inks = inks_of(doodle)
+  (given_up, chosen) = (one % inks.size, other % inks.size)
+  if given_up == chosen { return }
+
+  var expected: List<Ink> = inks
+  for cell in grid.cells_in(inks[given_up].area) { expected[chosen].area[cell] = true }
+  _ = expected.remove(given_up)
+  study = Study(Design { title: "Trial", inks }, distance: 7, order: :darkest_first)
+  expect study.merged(given_up, chosen)
+    == Study { ..study, design: Design { title: "Trial", inks: expected } }
 }
