@@ -1,5 +1,5 @@
 // What the page tests share.
-import test_tabs { BrowserTab, css, open_blank_tab, wait }
+import test_tabs { BrowserTab, css, open_blank_tab, role, wait }
 import ./design { Design, Inks }
 import ./sketches { box, dots, ink }
 import ./study { Study }
@@ -35,13 +35,22 @@ pub fn red_and_blue() -> Inks {
   [ink("Red", "#ff0000", dots([(0, 0), (1, 0)])), ink("Blue", "#0000ff", dots([(5, 0)]))]
 }
 
-// The study goes where earlier versions kept it, since only an open page can reach `:unsent`.
 pub fn open_with(inks: Inks, browser: Str = "tab") -> BrowserTab {
   tab = open_blank_tab(browser: browser)
-  tab.store(:local, "woodblock-study", study_file.write(Study(Design { title: "Trial", inks })))
-
-  tab.visit("/")
+  visit_with(tab, inks)
   tab
+}
+
+// The study goes where earlier versions kept it, since only an open page can reach `:unsent`.
+pub fn visit_with(tab: BrowserTab, inks: Inks) {
+  tab.store(:local, "woodblock-study", study_file.write(Study(Design { title: "Trial", inks })))
+  tab.visit("/")
+}
+
+// The study that the browser has kept since the last change.
+pub fn saved_study(tab: BrowserTab) -> Study {
+  text = tab.stored(:unsent, "woodblock-study") else panic("nothing has been saved")
+  study_file.parse(text) else panic("the saved study can't be read")
 }
 
 // The path that the sheet has in this color, or "" if it has none.
@@ -96,6 +105,13 @@ pub fn remove_ink(tab: BrowserTab, name: Str) {
   tab.click("Paint")
   tab.click("Paint with {name}")
   tab.click("Remove this ink")
+}
+
+pub fn merge(tab: BrowserTab, given_up: Str, chosen: Str) {
+  tab.click("Paint with {given_up}")
+  tab.click("Merge into…")
+  tab.click(role(:menuitem, chosen))
+  wait(500ms)
 }
 
 // The code that the panel of blocks shows.

@@ -27,6 +27,7 @@ pub view InksPanel() {
       }
     </div>
     <InkFields key={studio.selected}/>
+    <MergeInk/>
   </section>
 }
 
@@ -90,6 +91,24 @@ view InkFields() {
       on.input={set_strength(value)}
     />
   </div>
+}
+
+// It's outside the fields, which start over with each ink, so that it keeps the focus.
+view MergeInk() {
+  <menus.Menu class="small" disabled={studio.inks.size == 1}>
+    view label() { <Icon name={icons.merge}/>"Merge into…" }
+    for position, ink in studio.inks key position {
+      if position == studio.selected { continue }
+      <menus.MenuItem on.click={merge_into(position)}>
+        <Swatch color={ink.tint()}/><span class="choice">{ink.label()}</span>
+      </menus.MenuItem>
+    }
+  </menus.Menu>
+}
+
+fn merge_into(chosen: Size) {
+  studio.merge_into(chosen)
+  shield.raise()
 }
 
 fn add(pigment: Pigment) {

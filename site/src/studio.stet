@@ -11,7 +11,7 @@ import ./plan { plan_of }
 import ./samples
 import ./separation { Order, separate }
 import ./spacing { Distance }
-import ./study { NothingToPrint, Study }
+import ./study { NothingToPrint, OffWood, Study, after_removal }
 import ./study_file { SavedStudy, to_saved }
 import ./survey { Survey }
 import ./wood { Letter, wood_of }
@@ -138,6 +138,22 @@ pub fn add_ink(added: Ink) {
 pub fn remove_ink(position: Size) {
   fewer = @study.without_ink(position) catch refusal { return explain(refusal) }
   change(fewer else return)
+}
+
+// Gives up the ink in hand, and takes up the chosen one.
+pub fn merge_into(chosen: Size) {
+  given_up = @selected
+  merged = @study.merged(given_up, chosen) catch refusal {
+    return match refusal {
+      NothingToPrint(blank) => explain(blank)
+      OffWood(off) => toasts.show(
+        "{@ink.label()} can't be merged into {@inks[chosen].label()}, which has no wood for some of its cells on {block_name(off.letter)}. Release the block first, in Carve."
+      )
+    }
+  }
+
+  change(merged)
+  select(after_removal(chosen, given_up) else panic("the chosen ink stays"))
 }
 
 fn explain(refusal: NothingToPrint) {
