@@ -101,6 +101,12 @@ pub fn open_carved_pair() -> BrowserTab {
   tab
 }
 
+pub fn add_ink(tab: BrowserTab, pigment: Str) {
+  tab.click("Add ink")
+  tab.click(role(:menuitem, pigment))
+  wait(500ms)
+}
+
 pub fn remove_ink(tab: BrowserTab, name: Str) {
   tab.click("Paint")
   tab.click("Paint with {name}")

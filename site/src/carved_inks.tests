@@ -1,8 +1,8 @@
 // What the page lets you do to an ink once it's carved. Columns and rows count from 0 here.
 import test_tabs { BrowserTab, css, role, wait }
 import ./bench {
-  begin_stroke, blocks, drawn, erase, press_for_block, mark, open_carved_pair, open_with, paint,
-  red_and_blue, remove_ink,
+  add_ink, begin_stroke, blocks, drawn, erase, press_for_block, mark, merge, open_carved_pair,
+  open_with, paint, red_and_blue, remove_ink, saved_study,
 }
 import ./grid { Area }
 import ./sketches { dots }
@@ -133,4 +133,59 @@ test "a stroke that would leave the block with nothing to print is refused whole
   )
   tab.click("Undo")
   expect blocks(tab) == ["Block 1 Carved A Red Blue"]
+}
+
+// Red and Blue as Carved A, with one cell of Red's wood spare, and a free ink, Malachite.
+fn carved_pair_and_free_ink(columns: [Int]) -> BrowserTab {
+  tab = open_carved_pair()
+  erase(tab, 1, 0)
+  add_ink(tab, "Malachite")
+  tab.click("Brush")
+  for column in columns { paint(tab, (column, 0), (column, 0)) }
+  tab
+}
+
+test "a carved ink takes over cells that are on its wood, spare or not" {
+  set_time_limit(120s)
+  tab = carved_pair_and_free_ink([0, 1])
+  records = saved_study(tab).carved
+  merge(tab, "Malachite", "Red")
+  expect blocks(tab) == ["Block 1 Carved A Red Blue"] and drawn(tab, red) == both_cells
+  expect saved_study(tab).carved == records and tab.value("Ink name") == "Red"
+}
+
+test "a merge with any cell off the chosen ink's wood is refused whole, even within one block" {
+  set_time_limit(120s)
+  given_up = each("Malachite", "Blue")
+  tab = carved_pair_and_free_ink([1, 2])
+  before = saved_study(tab)
+  merge(tab, given_up, "Red")
+  expect saved_study(tab) == before and tab.value("Ink name") == given_up
+  expect tab.is_visible(
+    "{given_up} can't be merged into Red, which can only print on its own wood, on block 2 (Carved A). Release the block first, in Carve."
+  )
+
+  // Undo takes back the last stroke, since the refusal wasn't a step.
+  tab.click("Undo")
+  expect saved_study(tab).design.inks[2].area == dots([(1, 0)])
+}
+
+test "a carved ink that's merged away leaves spare wood, unless its block would be blank" {
+  set_time_limit(120s)
+  tab = carved_pair_and_free_ink([9])
+  before = saved_study(tab)
+  merge(tab, "Red", "Malachite")
+  after = saved_study(tab)
+  expect blocks(tab) == ["Block 1 Malachite", "Block 2 Carved A Blue Spare wood to cut away"]
+  expect after.design.inks.map(ink => ink.area) == [dots([(5, 0)]), dots([(0, 0), (9, 0)])]
+  expect after.carved.map(wood => (wood.ink, wood.area))
+    == [(none, dots([(0, 0), (1, 0)])), (some(0), dots([(5, 0)]))]
+
+  merge(tab, "Blue", "Malachite")
+  expect saved_study(tab) == after and tab.value("Ink name") == "Blue"
+  expect tab.is_visible(
+    "That would leave block 2 (Carved A) with nothing to print. Release the block first, in Carve."
+  )
+  tab.click("Undo")
+  expect saved_study(tab) == before
 }

@@ -1,7 +1,7 @@
 // Merging one ink into another, on the page.
-import test_tabs { BrowserTab, css, open_blank_tab, open_tab, role, wait }
+import test_tabs { BrowserTab, becomes_true, css, open_blank_tab, open_tab, role, wait }
 import ./bench {
-  blocks, code_on_screen, download, drawn, four_inks, merge, open_with, picture_on_screen,
+  add_ink, blocks, code_on_screen, download, drawn, four_inks, merge, open_with, picture_on_screen,
   saved_study, visit_with,
 }
 import ./design { Ink, Inks, picture_of }
@@ -92,22 +92,16 @@ test "a cell that had both inks gets one coat, and the guide follows" {
 test "an unused ink can be on either side" {
   set_time_limit(120s)
   tab = open_tab("/")
-  add_malachite(tab)
+  add_ink(tab, "Malachite")
   merge(tab, "Malachite", "Indigo")
   expect saved_study(tab) == Study(samples.fuji()) and code_on_screen(tab) == "MH6JTX32"
 
-  add_malachite(tab)
+  add_ink(tab, "Malachite")
   merge(tab, "Sumi black", "Malachite")
   inks = samples.fuji().inks
   malachite = Ink { ..ink("Malachite", "#2f9d78", inks[9].area), strength: 70 }
   expect saved_study(tab).design.inks == inks[..9] + [malachite]
   expect cells_of(tab, "Malachite") == 32 and tab.is_visible("10 inks on 5 blocks")
-}
-
-fn add_malachite(tab: BrowserTab) {
-  tab.click("Add ink")
-  tab.click(role(:menuitem, "Malachite"))
-  wait(500ms)
 }
 
 test "twelve inks of one name are merged one at a time, down to the last" {
@@ -211,4 +205,16 @@ test "the page fits a phone while the list is open" {
   tab.resize(360, 640)
   tab.click("Merge into…")
   expect tab.count(role(:menuitem)) == 9 and not tab.overflows_horizontally(css("html"))
+}
+
+test "a list that's open follows a merge in another tab" {
+  set_time_limit(120s)
+  tab = open_with(four_inks())
+  other = open_tab("/")
+  tab.click("Merge into…")
+  merge(other, "Cyan", "Gray")
+  expect tab.texts(role(:menuitem)) == ["Yellow", "Gray"]
+  tab.click(role(:menuitem, "Yellow"))
+  expect becomes_true(5s, () => names(other) == ["Yellow", "Gray"])
+  expect cells_of(tab, "Yellow") == 14 and cells_of(tab, "Gray") == 14
 }

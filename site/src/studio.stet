@@ -147,7 +147,7 @@ pub fn merge_into(chosen: Size) {
     return match refusal {
       NothingToPrint(blank) => explain(blank)
       OffWood(off) => toasts.show(
-        "{@ink.label()} can't be merged into {@inks[chosen].label()}, which has no wood for some of its cells on {block_name(off.letter)}. Release the block first, in Carve."
+        "{@ink.label()} can't be merged into {@inks[chosen].label()}, which can only print on its own wood, on {block_name(off.letter)}. Release the block first, in Carve."
       )
     }
   }
