@@ -173,6 +173,46 @@ pub fn Study.without_ink(self, position: Size) -> Study? {
 pub fn Study.merged(self, given_up: Size, chosen: Size) -> Study {
   require given_up != chosen
 
+  // The other inks stay in order and as they were, but that the chosen one has the cells of both.
+  claim if succeeds {
+    result.design.inks.size == @design.inks.size - 1 and every i, ink in result.design.inks {
+      was = if i < given_up { i } else { i + 1 }
+      identical(ink, Ink { ..@design.inks[was], area: ink.area }) and every cell: Cell {
+        ink.area[cell]
+          == (@design.inks[was].area[cell] or (was == chosen and @design.inks[given_up].area[cell]))
+      }
+    }
+  }
+
+  claim if succeeds {
+    result.design.title == @design.title and (result.distance, result.order) == (@distance, @order)
+  }
+
+  // No wood is lost, added or handed to another ink.
+  claim if succeeds {
+    result.carved.size == @carved.size and every i, wood in @carved {
+      now = result.carved[i]
+      now.letter == wood.letter
+        and now.area == wood.area
+        and if wood.ink is some(ink) and ink != given_up {
+          now.ink is some(moved) and ink == if moved < given_up { moved } else { moved + 1 }
+        } else {
+          now.ink is none
+        }
+    }
+  }
+
+  // It's refused only for want of wood, or if some block prints nothing but the ink that's given
+  // up.
+  claim if fails {
+    any wood in @carved {
+      lacks_wood = wood.ink == chosen and not grid.is_within(@design.inks[given_up].area, wood.area)
+      lacks_wood or every other in @carved {
+        if other.letter == wood.letter and other.prints(@design.inks) { other.ink == given_up }
+      }
+    }
+  }
+
   (lost, kept) = (@design.inks[given_up], @design.inks[chosen])
   if wood_of(@carved, chosen) is some(own) and not grid.is_within(lost.area, own.area) {
     fail OffWood { letter: own.letter }
