@@ -80,6 +80,7 @@ These are proved too:
 
 - A study's records are always sound: a carved ink is on one block and within its wood, each carved block prints something, and two inks' wood on a block keeps the distance, even if it's spare. Records from a file are checked against just those rules ([wood.stet](site/src/wood.stet)).
 - Of the changes to a study, only releasing drops a carved block, and none adds to its wood. "Cuts are done" leaves that block no spare wood, and frees no ink that prints. A stroke loses just the cells that are off its ink's wood, and a distance is taken just when the wood allows it ([study.stet](site/src/study.stet)).
+- A merge puts the chosen ink on exactly the cells that had either ink, and takes the other out of the list. It changes nothing else of any ink, nor their order, the title, the distance or the printing order. All the wood stays on its block, and none passes to another ink. It's refused only if a cell is off the chosen ink's wood, or a carved block prints nothing but the ink that's given up ([study.stet](site/src/study.stet)).
 - The distance in rules 1 and 5 is what a ruler finds on the board: the shortest line between two cells' 8 mm squares. There's as much room on the reversed block ([ruler.stet](site/src/ruler.stet)).
 - The L meets the sheet's two edges at their corner, and the stop meets the far half of its long edge. Reversed or not, each mark is on the wood, outside the sheet, and at least 16 mm from every cell ([board.stet](site/src/board.stet)).
 - Each cell of a picture is the paper under one coat of each of its inks, and is no lighter than any of them alone ([design.stet](site/src/design.stet)). A coat never lightens what's under it.
@@ -103,6 +104,7 @@ They end at lists of rectangles, cuts, colors and studies, and say nothing of a 
 | The slip preview | A count of every square millimeter, and where each ink lands in generated designs. |
 | That marking changes no grouping, number or code, which letter a block takes, and when a change is refused | [study.tests](site/src/study.tests) takes generated steps in a study and in a plain model, and compares their plans after each. The page is tested by examples. |
 | That spare wood is hatched and counted, and is in no picture or slip | [spare_wood.tests](site/src/spare_wood.tests) reads each screen and download back. The scripts find the hatching by brightness alone, and on the printed pages. |
+| That "Merge into…" merges the two inks that were picked, just once, that a refusal saves nothing, and that one Undo takes it back | Examples by pointer, finger and keys in [merging.tests](site/src/merging.tests), and with carved inks in [carved_inks.tests](site/src/carved_inks.tests). |
 | Saving and opening files | Generated studies are read back, carved blocks included, and damaged ones are refused. |
 | That the open study and the replaced ones are kept | A study is replaced in each way, from either of two tabs, and opened again after a reload. [test/crash.py](test/crash.py) kills Chromium and starts it again. |
 | The figures on the page, the shapes that the tools paint, and Undo | Examples. |
@@ -119,7 +121,7 @@ A study from a file or from the browser's storage is checked as it's read, and r
 - **An impression** prints all of one block's inks together, so they slip together too.
 - **The order** is lightest first, darkest first or smallest area first. A block is as dark as its darkest ink. Blocks are numbered in printing order, so a change of order or color can renumber them.
 - **A carved ink that's wholly erased** is listed with its block until the cuts are done, but isn't named on the guide, since it prints nothing.
-- **Two inks on one carved block** can't be merged until it's released, since each prints only on its own wood. The exception is giving up one that's wholly erased. One brush could ink both areas, so whether the wood should pass to the chosen ink is a question for the owner.
+- **Two inks on one carved block** can't be merged until it's released, since each prints only on its own wood. (One that's wholly erased can still be given up.) One brush could ink both areas, so whether the wood should pass to the chosen ink is a question for the owner.
 - **Blocks that tie** in the order go by the first ink that each prints, in the list of inks.
 - **A file's records** have letters from A to L, and the wood of at most 12 inks to a block, since the page can make no others.
 - **Inks mix** as colored filters do, so every order ends in the same picture. Real pigments will differ somewhat.
