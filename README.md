@@ -65,7 +65,7 @@ A single guide is 448 × 320 mm, which is larger than A3. Saved as a PDF, it has
 
 ## The rules that it keeps
 
-These are proved for every design, distance and order, whatever is carved, as claims of `separate` in [separation.stet](site/src/separation.stet). Rules 1, 7 and 8 rest on the records being sound, which is proved of every study in [study.stet](site/src/study.stet).
+These are proved for every design, distance and order, whatever is carved, as claims of `separate` in [separation.stet](site/src/separation.stet). Rules 1, 7 and 8 also need the records of the carved blocks to be sound, which is proved below.
 
 1. Two inks share a block only if all their cells are at least the chosen distance apart. So they never overlap or touch.
 2. Printing every guide in order puts each ink on just the cells where it was painted.
@@ -78,20 +78,21 @@ These are proved for every design, distance and order, whatever is carved, as cl
 
 These are proved too:
 
-- A study's records are always sound: a carved ink is on one block and within its wood, each carved block prints something, and two inks' wood on a block keeps the distance, even if it's spare. Records from a file are checked against just those rules ([wood.stet](site/src/wood.stet)).
-- Of the changes to a study, only releasing drops a carved block, and none adds to its wood. "Cuts are done" leaves that block no spare wood, and frees no ink that prints. A stroke loses just the cells that are off its ink's wood, and a distance is taken just when the wood allows it ([study.stet](site/src/study.stet)).
+- A study's records of its carved blocks are always sound, even if they came from a file. That is, a carved ink is on one block and within its wood, each carved block prints something, and two inks' wood on a block keeps the distance, even if it's spare ([wood.stet](site/src/wood.stet)).
+- No edit adds wood to a carved block, and only "Release" drops one. Undo, Redo and opening another study aren't edits: they replace the whole study, so they can do both ([study.stet](site/src/study.stet)).
+- "Cuts are done" leaves that block no spare wood, and keeps every ink that it prints. Painting with a carved ink keeps just the cells that are on its wood. A distance is accepted just when the wood allows it ([study.stet](site/src/study.stet)).
 - A merge puts the chosen ink on exactly the cells that had either ink, and takes the other out of the list. It changes nothing else of any ink, nor their order, the title, the distance or the printing order. All the wood stays on its block, and none passes to another ink. It's refused only if a cell is off the chosen ink's wood, or a carved block prints nothing but the ink that's given up ([study.stet](site/src/study.stet)).
 - The distance in rules 1 and 5 is what a ruler finds on the board: the shortest line between two cells' 8 mm squares. There's as much room on the reversed block ([ruler.stet](site/src/ruler.stet)).
-- The L meets the sheet's two edges at their corner, and the stop meets the far half of its long edge. Reversed or not, each mark is on the wood, outside the sheet, and at least 16 mm from every cell ([board.stet](site/src/board.stet)).
+- Of the two alignment marks, the L holds a corner of the sheet, and the straight stop meets the far half of its long edge. Reversed or not, each mark is on the wood, outside the sheet, and at least 16 mm from every cell ([board.stet](site/src/board.stet)).
 - Each cell of a picture is the paper under one coat of each of its inks, and is no lighter than any of them alone ([design.stet](site/src/design.stet)). A coat never lightens what's under it.
-- A face's rectangles fill just its cells, and its outline has every edge of them that borders bare wood, and no other. A picture's rectangles put each color on just its cells ([shapes.stet](site/src/shapes.stet)).
-- Two plans' codes are made from the same text just when their blocks have the same separate areas, in the same order. A guide from such a plan can stand in for the one of its number ([plan.stet](site/src/plan.stet)). Hashing that text to a code is only tested.
-- The four quarters are each 232 × 168 mm, at the guide's four corners, and every cell is whole on one of them. Two that share an edge have two whole crosses in common, at least 100 mm apart, and no cross is on a mark ([quarters.stet](site/src/quarters.stet)).
-- Adding a study to the replaced ones drops no other, except the oldest when there are 12 ([drawer.stet](site/src/drawer.stet)).
+- The shapes for an ink on a guide fill just its cells, and its outline goes all the way round them and nowhere else. The shapes for a picture put each color on just its cells ([shapes.stet](site/src/shapes.stet)).
+- A plan's code is made from a description of what its blocks print. Two plans have the same description just when, block for block, they have the same separate areas. Their guides then leave the same wood to print, but may differ in which ink goes on each area, and in spare wood ([plan.stet](site/src/plan.stet)). Turning the description into the code is only tested.
+- A guide's four quarters for A4 are each 232 × 168 mm, at the guide's four corners, and every cell is whole on one of them. Two that share an edge have two whole crosses in common, at least 100 mm apart, and no cross is on a mark ([quarters.stet](site/src/quarters.stet)).
+- Adding a study to the replaced ones drops no other, except the oldest when there are 12. Each version of a study counts as one, so switching between two as you edit them can push out all the rest ([drawer.stet](site/src/drawer.stet)).
 
 ### Where the proofs stop
 
-They end at lists of rectangles, cuts, colors and studies, and say nothing of a call that panics. The rest is only tested.
+The proofs cover what's worked out: the studies, plans, shapes and colors. They don't rule out a step that stops with an error. What the controls do, and all that's drawn, downloaded or saved, is only tested.
 
 | What | How it's tested |
 |-|-|
