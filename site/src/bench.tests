@@ -41,6 +41,14 @@ pub fn open_with(inks: Inks, browser: Str = "tab") -> BrowserTab {
   tab
 }
 
+pub fn open_on_device(inks: Inks, width: Int, height: Int, has_touch: Bool) -> BrowserTab {
+  tab = open_blank_tab()
+  if has_touch { tab.add_touch_screen() }
+  tab.resize(width, height)
+  visit_with(tab, inks)
+  tab
+}
+
 // The study goes where earlier versions kept it, since only an open page can reach `:unsent`.
 pub fn visit_with(tab: BrowserTab, inks: Inks) {
   tab.store(:local, "woodblock-study", study_file.write(Study(Design { title: "Trial", inks })))
