@@ -14,7 +14,7 @@ It runs in the browser, with no server. It's written in Stet, whose pages are ex
 
 Set the **distance** in the panel of blocks. Its bars show how many blocks each distance would take, carved and new together.
 
-- **Paint** with a pointer, a finger, or Space and the arrow keys. Overlap inks to mix them. Under the sheet is the gap from the ink in hand to each of the others, and pointing at one shows where they come closest. The keys B, E, R, O, F and M pick the tools, Ctrl+Z undoes, and Escape drops a stroke.
+- **Paint** with a pointer, a finger, or Space and the arrow keys. Overlap inks to mix them. Under the sheet is the gap from the ink in hand to each of the others, and pointing at one shows where they come closest. The keys B, E, R, O, F and M pick the tools, Ctrl+Z undoes, and Escape drops a stroke. The sheet holds still from a press to its lift, so a long list of a cell's inks lies over what's below it.
 - **Carve** shows each block's reversed guide, and downloads it as a full-size SVG, or all of them as one file for A4. It's also where a block is marked as carved.
 - **Print** shows the printing order and the picture after each impression, and downloads them as a schedule for the workshop.
 - **Slip** moves one impression by up to 6 mm each way, and measures the bare paper, wrong color and stray ink.
@@ -108,6 +108,7 @@ The proofs cover what's worked out: the studies, plans, shapes and colors. They 
 | That "Merge into…" merges the two inks that were picked, just once, that a refusal saves nothing, and that one Undo takes it back | Examples by pointer, finger and keys in [merging.tests](site/src/merging.tests), and with carved inks in [carved_inks.tests](site/src/carved_inks.tests). |
 | Saving and opening files | Generated studies are read back, carved blocks included, and damaged ones are refused. |
 | That the open study and the replaced ones are kept | A study is replaced in each way, from either of two tabs, and opened again after a reload. [test/crash.py](test/crash.py) kills Chromium and starts it again. |
+| That the sheet holds still during a stroke | [still_sheet.tests](site/src/still_sheet.tests) drags every tool in Chromium, by mouse or finger, on scrolled pages from 320 to 1280 px wide. No real phone has been tried. |
 | The figures on the page, the shapes that the tools paint, and Undo | Examples. |
 
 A study from a file or from the browser's storage is checked as it's read, and refused whole if any part is wrong.

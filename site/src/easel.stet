@@ -9,6 +9,8 @@ import ./stroke { Spot }
 import ./studio
 import ./wood { Wood, spare_wood, wood_of }
 
+const hint = "Drag to paint, or hold Space and use the arrow keys. Overlap inks to make new colors."
+
 pub view Easel(children: view()) {
   var cursor: Spot? = none
   live patches = shapes.picture_patches(design.picture_of(painter.preview))
@@ -63,12 +65,10 @@ pub view Easel(children: view()) {
       <path class="cursor" d={shapes.path([cell_rect(column_of(cell), row_of(cell))])}/>
     }
   </Sheet>
-  <p id="readout" class="caption">
-    if @cursor is some(spot) and spot.cell() is some(cell) {
-      {describe(cell)}
-    } else {
-      "Drag to paint, or hold Space and use the arrow keys. Overlap inks to make new colors."
-    }
+  <p id="readout" class="caption" class.in-stroke={painter.is_painting} data-hint={hint}>
+    <span>
+      if @cursor is some(spot) and spot.cell() is some(cell) { {describe(cell)} } else { {hint} }
+    </span>
   </p>
   if @own_wood is some(wood) {
     <p class="caption wood-note">

@@ -49,7 +49,8 @@ view Tools() {
       </button>
     }
   </div>
-  if painter.tool is :brush | :eraser {
+  // This is above the sheet, so it mustn't come or go during a stroke.
+  if painter.working_tool is :brush | :eraser {
     <div class="row">
       <label for="width">"Width"</label>
       <input

@@ -21,6 +21,9 @@ live gesture = if @begun?.revision == studio.revision { @begun } else { none }
 pub live is_painting = @gesture is not none
 pub live is_by_keys = @gesture?.hand == Hand.keyboard
 
+// A tool that's picked in the middle of a stroke waits for the next one.
+pub live working_tool = @gesture?.stroke.tool else @tool
+
 // The inks as they'd be if the stroke ended now.
 pub live preview = with_stroke(studio.study, @gesture)
 

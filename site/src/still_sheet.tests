@@ -72,9 +72,15 @@ fn scrolled_window(
     tab.resize(width, tab.bounding_box(css(".workshop")).height.to_int_clamped(0, 9999) - 60)
   }
 
-  tab.scroll_by(sheet, 0.0, if is_tall { 9999.0 } else { tab.bounding_box(sheet).y })
-  expect tab.bounding_box(css("html")).y < 0.0
+  scroll_down(tab)
   tab
+}
+
+// As far as the page goes with the whole sheet in sight.
+fn scroll_down(tab: BrowserTab) {
+  tab.scroll_by(sheet, 0.0, -9999.0)
+  tab.scroll_by(sheet, 0.0, tab.bounding_box(sheet).y.floor())
+  expect tab.bounding_box(css("html")).y < 0.0
 }
 
 // Presses on the first of these points, and drags through the others. `meanwhile` runs at each.
@@ -102,6 +108,7 @@ test "the sheet holds still under every tool, at any width or scroll, whatever i
   tab = scrolled_window(width, by_finger, "Paint", piled_inks(), each(false, true))
   for tool in Tool.all {
     tab.press(tool.key)
+    scroll_down(tab)
     expect_still(tab, by_finger, [(100.0, 100.0), (300.0, 120.0), (20.0, 120.0)], () => {})
     tab.press("ctrl+z")
   }

@@ -19,7 +19,7 @@ pub data Spot { column: Int, row: Int }
 pub fn Spot.cell(self) -> Cell? { find_cell(@column, @row) }
 
 // `trail` has the cells that a brush or an eraser has passed over, or that a fill has reached.
-pub type Stroke { tool: Tool, width: Width, start: Spot, end: Spot, trail: Area }
+pub type Stroke { pub readonly tool: Tool, width: Width, start: Spot, end: Spot, trail: Area }
 
 pub fn Stroke.new(tool: Tool, width: Width, start: Spot, inks: [Ink]) -> Stroke {
   var stroke = Stroke { tool, width, start, end: start, trail: grid.empty_area() }
