@@ -61,6 +61,30 @@ pub fn saved_study(tab: BrowserTab) -> Study {
   study_file.parse(text) else panic("the saved study can't be read")
 }
 
+// A small study that's nobody's sample.
+pub fn titled(title: Str) -> Study { Study(Design { title, inks: red_and_blue() }) }
+
+// Presses a button in the dialog of studies.
+pub fn choose(tab: BrowserTab, label: Str) {
+  tab.click("Studies")
+  tab.click(label)
+}
+
+pub fn open_file(tab: BrowserTab, study: Study) {
+  name = "{study.design.title}.json"
+  tab.click("Studies")
+  tab.add_file(name, "application/json", study_file.write(study).bytes)
+  tab.type(css("input[type=file]"), name)
+}
+
+// The titles under "Replaced earlier".
+pub fn listed(tab: BrowserTab) -> List<Text> {
+  tab.click("Studies")
+  titles = tab.texts(css(".replaced button"))
+  tab.press("escape")
+  titles
+}
+
 // The path that the sheet has in this color, or "" if it has none.
 pub fn drawn(tab: BrowserTab, hex: Str) -> Text {
   patch = css(".work > .washi .patch[fill='{hex}ff']")

@@ -1,5 +1,5 @@
 import test_tabs { BrowserTab, css, open_tab, role }
-import ./bench { blocks, four_inks, open_with, stacked_inks }
+import ./bench { blocks, choose, four_inks, open_file, open_with, stacked_inks }
 import ./design { Design }
 import ./study_file
 
@@ -76,16 +76,8 @@ test "looking at a sample in a second tab doesn't lose the first tab's study" {
   expect tab.is_visible("4 inks on 3 blocks")
 }
 
-fn choose(tab: BrowserTab, label: Str) {
-  tab.click("Studies")
-  tab.click(label)
-}
-
 fn open_from_file(tab: BrowserTab, title: Str) {
-  file = study_file.write(Study(Design { title, inks: stacked_inks() }))
-  tab.click("Studies")
-  tab.add_file("{title}.json", "application/json", file.bytes)
-  tab.type(css("input[type=file]"), "{title}.json")
+  open_file(tab, Study(Design { title, inks: stacked_inks() }))
 }
 
 // All that there is to the open study.
