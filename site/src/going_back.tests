@@ -1,6 +1,8 @@
 // Going back to a replaced study, from the list or by Undo and Redo.
-import test_tabs { BrowserTab, open_tab }
+import json
+import test_tabs { BrowserTab, css, open_tab, wait }
 import ./bench { choose, listed, open_file, saved_study, titled }
+import ./study_file { SavedStudy, to_saved }
 
 with test_tabs
 
@@ -65,4 +67,97 @@ test "a look at a sample, taken back by Undo, leaves nothing in the list" {
   tab.reload()
   expect_open(tab, "A", strength: 29)
   expect listed(tab) == ["Keep"]
+}
+
+type Step = new_file | sample | go_back(u8) | repaint | undo | redo | reload
+type Steps = List<Step> where 6 <= it.size <= 10
+
+// A study's title, and the strength of its first ink. No two that are worked on have one title.
+type Version = (Text, Int)
+
+const fuji: Version = ("Fuji at dawn", 42)
+
+// The rule, in the owner's words.
+data Model { open: Version, listed: List<Version>, past: List<Version>, future: List<Version> }
+
+fn Model.show(edit self, next: Version) {
+  if next.0 != @open.0 {
+    @listed.retain(other => other != next)
+    if @open != fuji { @listed.insert(0, @open) }
+    if @listed.size > 12 { @listed.truncate(12) }
+  }
+
+  @open = next
+}
+
+fn Model.step_to(edit self, next: Version) {
+  if next == @open { return }
+  @past.push(@open)
+  @future.clear()
+  @show(next)
+}
+
+fn kept_list(tab: BrowserTab) -> List<Version> {
+  text = tab.stored(:unsent, "woodblock-drawer") else panic("no list is kept")
+  json.decode<List<SavedStudy>>(text).map(saved => {
+    design = (saved.study() else panic("a listed study can't be read")).design
+    (design.title, Int(design.inks[0].strength))
+  })
+}
+
+test "the list follows a plain model, however studies are opened and gone back to" (
+  steps: Steps,
+  is_full: Bool,
+) {
+  set_time_limit(120s)
+  titles = series(if is_full { 12 } else { 2 }, 1)
+  var model = Model { open: fuji, listed: titles.map(title => (title, 100)), past: [], future: [] }
+  tab = open_tab("/")
+  tab.store(:unsent, "woodblock-drawer", json.encode(titles.map(title => to_saved(titled(title)))))
+  for i, step in [Step.go_back(255)] + steps {
+    before = copy model
+    match step {
+      :new_file => {
+        open_file(tab, titled("New {i}"))
+        model.step_to(("New {i}", 100))
+      }
+      :sample => {
+        choose(tab, fuji.0)
+        model.step_to(fuji)
+      }
+      :go_back(place) => if not model.listed.is_empty() {
+        position = min(Int(place), model.listed.size - 1)
+        choose(tab, css(".replaced button:nth-child({position + 1})"))
+        model.step_to(before.listed[position])
+      }
+      :repaint => if model.open != fuji {
+        tab.type("Strength", "{10 + i}")
+        model.step_to((model.open.0, 10 + i))
+      }
+      :undo => if model.past.pop() is some(earlier) {
+        tab.click("Undo")
+        model.future.push(model.open)
+        model.show(earlier)
+      }
+      :redo => if model.future.pop() is some(later) {
+        tab.click("Redo")
+        model.past.push(model.open)
+        model.show(later)
+      }
+      :reload => {
+        tab.reload()
+        model = Model { ..model, past: [], future: [] }
+      }
+    }
+
+    wait(1s)
+    expect_open(tab, model.open.0, strength: model.open.1)
+    expect kept_list(tab) == model.listed
+
+    // Whatever the model says, going back to a listed study loses none.
+    if before.listed.has(model.open) {
+      kept = kept_list(tab) + [model.open, fuji]
+      expect (before.listed + [before.open]).all(study => kept.has(study))
+    }
+  }
 }
