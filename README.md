@@ -18,7 +18,14 @@ Set the **distance** in the panel of blocks. Its bars show how many blocks each 
 - **Carve** shows each block's reversed guide, and downloads it as a full-size SVG, or all of them as one file for A4. It's also where a block is marked as carved.
 - **Print** shows the printing order and the picture after each impression, and downloads them as a schedule for the workshop.
 - **Slip** moves one impression by up to 6 mm each way, and measures the bare paper, wrong color and stray ink.
-- **Studies** has a blank sheet and three samples, and saves and opens files. The browser keeps the study that's open, and the last 12 that others were opened over, even if it crashes. An untouched sample isn't counted. Undo goes back 200 steps, and is cleared by a reload or by a change in another tab. Changes to one field are a single step until you pause for a second.
+- **Studies** has a blank sheet and three samples, and saves and opens files. The browser keeps the study that's open, and the last 12 that others were opened over, even if it crashes. Undo goes back 200 steps, and is cleared by a reload or by a change in another tab. Changes to one field are a single step until you pause for a second.
+
+### Replaced studies
+
+**A study that comes back, from "Replaced earlier" or by Undo or Redo, trades places with the open one, so going back loses no study.**
+
+- It leaves the list, and the one that it replaces is listed first, unless that's an untouched sample. A sample is untouched if only its distance or order changed.
+- Opening a study that isn't listed, over a full list, drops the last of the 12. A file counts as listed only if it's the same as a listed study in every way.
 
 ### Merging inks
 
@@ -88,7 +95,7 @@ These are proved too:
 - The shapes for an ink on a guide fill just its cells, and its outline goes all the way round them and nowhere else. The shapes for a picture put each color on just its cells ([shapes.stet](site/src/shapes.stet)).
 - A plan's code is made from a description of what its blocks print. Two plans have the same description just when, block for block, they have the same separate areas. Their guides then leave the same wood to print, but may differ in which ink goes on each area, and in spare wood ([plan.stet](site/src/plan.stet)). Turning the description into the code is only tested.
 - A guide's four quarters for A4 are each 232 × 168 mm, at the guide's four corners, and every cell is whole on one of them. Two that share an edge have two whole crosses in common, at least 100 mm apart, and no cross is on a mark ([quarters.stet](site/src/quarters.stet)).
-- Adding a study to the replaced ones drops no other, except the oldest when there are 12. Each version of a study counts as one, so switching between two as you edit them can push out all the rest ([drawer.stet](site/src/drawer.stet)).
+- When two studies trade places, the replaced one is first in the list, the opened one isn't in it, and nothing else is added. If the opened one was listed, no other is dropped. If it wasn't, only the last of 12 can be. The list stays within 12 ([drawer.stet](site/src/drawer.stet)).
 
 ### Where the proofs stop
 
@@ -107,7 +114,7 @@ The proofs cover what's worked out: the studies, plans, shapes and colors. They 
 | That spare wood is hatched and counted, and is in no picture or slip | [spare_wood.tests](site/src/spare_wood.tests) reads each screen and download back. The scripts find the hatching by brightness alone, and on the printed pages. |
 | That "Merge into…" merges the two inks that were picked, just once, that a refusal saves nothing, and that one Undo takes it back | Examples by pointer, finger and keys in [merging.tests](site/src/merging.tests), and with carved inks in [carved_inks.tests](site/src/carved_inks.tests). |
 | Saving and opening files | Generated studies are read back, carved blocks included, and damaged ones are refused. |
-| That the open study and the replaced ones are kept | A study is replaced in each way, from either of two tabs, and opened again after a reload. [test/crash.py](test/crash.py) kills Chromium and starts it again. |
+| That the open study and the replaced ones are kept | A study is replaced in each way, from either of two tabs, and opened again after a reload. [going_back.tests](site/src/going_back.tests) compares the list with a plain model over random steps, which checks its order, and when Undo and Redo trade places. [test/crash.py](test/crash.py) kills Chromium and starts it again. |
 | That the sheet holds still during a stroke | [still_sheet.tests](site/src/still_sheet.tests) drags every tool in Chromium, by mouse or finger, on scrolled pages from 320 to 1280 px wide. No real phone has been tried. |
 | The figures on the page, the shapes that the tools paint, and Undo | Examples. |
 

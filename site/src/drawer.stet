@@ -11,26 +11,42 @@ live slot = storage.slot("woodblock-drawer", List<SavedStudy>(), area: :unsent)
 
 pub live studies = @slot.value.filter_map(saved => saved.study())
 
-// An untouched sample can be opened again anyway, and would only push someone's own work out.
-pub fn put_away(study: Study) {
-  is_sample = study.design == samples.blank() or samples.all().has(study.design)
-  if is_sample and study.carved.is_empty() { return }
-  saved = to_saved(study)
-  @slot.change(it => it = with_newest(it, saved))
+// The study that's being opened leaves the drawer, and the one that it replaces goes in first.
+pub fn trade(replaced: Study, opened: Study) {
+  (put_in, taken_out) = (to_keep(replaced), to_saved(opened))
+  @slot.change(it => it = traded(it, put_in, taken_out))
 }
 
-fn with_newest(kept: [SavedStudy], newest: SavedStudy) -> List<SavedStudy> {
-  claim result.first() == newest and result.size <= capacity
+// An untouched sample can be opened again anyway, and would only push someone's own work out.
+fn to_keep(study: Study) -> SavedStudy? {
+  is_sample = study.design == samples.blank() or samples.all().has(study.design)
+  if is_sample and study.carved.is_empty() { none } else { to_saved(study) }
+}
 
-  // Only the oldest study in a full drawer ever makes way.
-  claim every i in 0..min(kept.size, capacity - 1) { result.has(kept[i]) }
+fn traded(kept: [SavedStudy], replaced: SavedStudy?, opened: SavedStudy) -> List<SavedStudy> {
+  claim if replaced is not none { result.first() == replaced }
+  claim every study in result { study == replaced or (kept.has(study) and study != opened) }
+  claim if kept.size <= capacity { result.size <= capacity }
 
-  var all: List<SavedStudy> = [newest]
-  for i, earlier in kept {
-    invariant all.size <= i + 1
-    invariant every done in 0..min(i, capacity - 1) { all.has(kept[done]) }
+  // Going back to a study loses none.
+  claim if kept.has(opened) {
+    every study in kept { study == opened or result.has(study) }
+  }
 
-    if earlier != newest and all.size < capacity { all.push(earlier) }
+  // Otherwise only the last study in a full drawer makes way, and only for one that's put in.
+  spec safe = if replaced is none { capacity } else { capacity - 1 }
+  claim every i in 0..min(kept.size, safe) { kept[i] == opened or result.has(kept[i]) }
+
+  var all = List<SavedStudy>()
+  if replaced is some(first) { all.push(first) }
+  is_back = kept.has(opened)
+  for i, study in kept {
+    invariant all.size <= if kept[..i].has(opened) { i } else { i + 1 }
+    invariant is_back or all.size <= capacity
+
+    if study != replaced and study != opened and (is_back or all.size < capacity) {
+      all.push(study)
+    }
   }
 
   all

@@ -1,5 +1,6 @@
 // Going back to a replaced study, from the list or by Undo and Redo.
 import json
+import random
 import test_tabs { BrowserTab, css, open_tab, wait }
 import ./bench { choose, listed, open_file, saved_study, titled }
 import ./study_file { SavedStudy, to_saved }
@@ -69,8 +70,10 @@ test "a look at a sample, taken back by Undo, leaves nothing in the list" {
   expect listed(tab) == ["Keep"]
 }
 
-type Step = new_file | sample | go_back(u8) | repaint | undo | redo | reload
-type Steps = List<Step> where 6 <= it.size <= 10
+type Step = new_file | sample | go_back | repaint | undo | redo | reload
+
+// Undo needs some steps since the last reload, and Redo an Undo just before it.
+const mix: List<Step> = Step.all + [:go_back, :go_back, :undo, :undo, :undo, :redo, :redo]
 
 // A study's title, and the strength of its first ink. No two that are worked on have one title.
 type Version = (Text, Int)
@@ -105,18 +108,17 @@ fn kept_list(tab: BrowserTab) -> List<Version> {
   })
 }
 
-test "the list follows a plain model, however studies are opened and gone back to" (
-  steps: Steps,
-  is_full: Bool,
-) {
+test "the list follows a plain model, however studies are opened and gone back to" {
   set_time_limit(120s)
-  titles = series(if is_full { 12 } else { 2 }, 1)
+  (size, seed) = each((2, 1), (11, 2), (12, 3), (12, 4))
+  var dice = random.new(seed)
+  titles = series(size, 1)
   var model = Model { open: fuji, listed: titles.map(title => (title, 100)), past: [], future: [] }
   tab = open_tab("/")
   tab.store(:unsent, "woodblock-drawer", json.encode(titles.map(title => to_saved(titled(title)))))
-  for i, step in [Step.go_back(255)] + steps {
+  for i in 0..30 {
     before = copy model
-    match step {
+    match if i == 0 { Step.go_back } else { mix[dice.below(mix.size)] } {
       :new_file => {
         open_file(tab, titled("New {i}"))
         model.step_to(("New {i}", 100))
@@ -125,8 +127,8 @@ test "the list follows a plain model, however studies are opened and gone back t
         choose(tab, fuji.0)
         model.step_to(fuji)
       }
-      :go_back(place) => if not model.listed.is_empty() {
-        position = min(Int(place), model.listed.size - 1)
+      :go_back => if not model.listed.is_empty() {
+        position = dice.below(model.listed.size)
         choose(tab, css(".replaced button:nth-child({position + 1})"))
         model.step_to(before.listed[position])
       }

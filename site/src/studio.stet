@@ -35,7 +35,12 @@ live slot = storage.slot(
   on.outside_change: adopt_outside_change(),
 )
 
-pub var history = undo.History<Study>.new(max_steps: 200)
+// A step of Undo. `opening` goes up as each study is opened, so that going back to another study
+// can be told from taking back an edit.
+pub data Version { study: Study, opening: Int }
+
+pub var history = undo.History<Version>.new(max_steps: 200)
+var opening = 0
 var last_control: Control? = none
 var changed_at = Clock.monotonic()
 var chosen_ink: Size = 0
@@ -44,6 +49,7 @@ var chosen_ink: Size = 0
 pub var revision = 0
 
 pub live study = @slot.value.study() else panic("only a readable study gets into the slot")
+live version = Version { study: @study, opening: @opening }
 pub live is_unreadable = @slot.is_unreadable or (@slot.found is none and @former_slot.is_unreadable)
 pub live inks = @study.design.inks
 pub live carved = @study.carved
@@ -99,18 +105,24 @@ fn save(next: Study, control: Control? = none) {
 fn change(next: Study, control: Control? = none) {
   if next == @study { return }
   is_same_control = control is not none and control == @last_control
-  if not is_same_control or Clock.monotonic() - @changed_at >= pause { @history.record(@study) }
+  if not is_same_control or Clock.monotonic() - @changed_at >= pause { @history.record(@version) }
   save(next, control)
 }
 
 pub fn go_back() {
-  var earlier = copy @study
-  if @history.undo(edit earlier) { save(earlier) }
+  var earlier = copy @version
+  if @history.undo(edit earlier) { show(earlier) }
 }
 
 pub fn go_forward() {
-  var later = copy @study
-  if @history.redo(edit later) { save(later) }
+  var later = copy @version
+  if @history.redo(edit later) { show(later) }
+}
+
+fn show(next: Version) {
+  if next.opening != @opening { drawer.trade(@study, next.study) }
+  save(next.study)
+  @opening = next.opening
 }
 
 pub fn select(position: Size) { @chosen_ink = position }
@@ -165,7 +177,10 @@ fn explain(refusal: NothingToPrint) {
 pub fn set_title(title: Str) { change(@study.with_title(title), :title) }
 
 pub fn open(other: Study) {
-  if other != @study { drawer.put_away(@study) }
-  change(other)
+  if other != @study {
+    @history.record(@version)
+    show(Version { study: other, opening: @opening + 1 })
+  }
+
   select(0)
 }
