@@ -20,6 +20,8 @@ Set the **distance** in the panel of blocks. Its bars show how many blocks each 
 - **Slip** moves one impression by up to 6 mm each way, and measures the bare paper, wrong color and stray ink.
 - **Studies** has a blank sheet and three samples, and saves and opens files. The browser keeps the study that's open, and the last 12 that others were opened over, even if it crashes. Undo goes back 200 steps, and is cleared by a reload or by a change in another tab. Changes to one field are a single step until you pause for a second.
 
+**The second half of a double click or tap never works another control that has come under the pointer.** If a click moves its own control, takes it away or gives it another job, that spot takes no press for half a second. Quick presses on a control that stays as it was, such as Undo, all count.
+
 ### Replaced studies
 
 **A study that comes back, from "Replaced earlier" or by Undo or Redo, trades places with the open one, so going back loses no study.**
@@ -116,6 +118,7 @@ The proofs cover what's worked out: the studies, plans, shapes and colors. They 
 | Saving and opening files | Generated studies are read back, carved blocks included, and damaged ones are refused. |
 | That the open study and the replaced ones are kept | A study is replaced in each way, from either of two tabs, and opened again after a reload. [going_back.tests](site/src/going_back.tests) compares the list with a plain model over random steps, which checks its order, and when Undo and Redo trade places. [test/crash.py](test/crash.py) kills Chromium and starts it again. |
 | That the sheet holds still during a stroke | [still_sheet.tests](site/src/still_sheet.tests) drags every tool in Chromium, by mouse or finger, on scrolled pages from 320 to 1280 px wide. No real phone has been tried. |
+| That a double click works no other control | [shield.tests](site/src/shield.tests) has examples. [slow/double_press.py](slow/double_press.py), which is run by hand, presses each kind of button, slider and switch twice, on four screens. |
 | The figures on the page, the shapes that the tools paint, and Undo | Examples. |
 
 A study from a file or from the browser's storage is checked as it's read, and refused whole if any part is wrong.

@@ -20,12 +20,7 @@ const config = site.Config { base: "./" }
 view Page() {
   var shows_studies = false
 
-  fn close_studies() {
-    @shows_studies = false
-    shield.raise()
-  }
-
-  <div class="workshop" on.keydown={keys.press(event)} on.pointerdown={shield.note(event)}>
+  <div class="workshop" on.keydown={keys.press(event)}>
     <header>
       <div class="masthead">
         <img src="./seal.svg" alt=""/>
@@ -55,7 +50,7 @@ view Page() {
       <tabs.Panel id="stages"><CurrentStage/></tabs.Panel>
     </main>
     <BlocksPanel/>
-    if @shows_studies { <StudiesDialog on.close={close_studies()}/> }
+    if @shows_studies { <StudiesDialog on.close={@shows_studies = false}/> }
     <Shield/>
     <toasts.ToastList/>
     <tooltips.Tooltips/>
@@ -67,7 +62,7 @@ view CurrentStage() {
     <div class="empty">
       <h2>"The sheet is still blank"</h2>
       <p>"There's nothing to carve or print until something has been painted."</p>
-      <button class="primary" on.click={go_and_paint()}>"Go and paint"</button>
+      <button class="primary" on.click={go_to(:paint)}>"Go and paint"</button>
     </div>
   } else {
     <div class="stage">
@@ -79,11 +74,6 @@ view CurrentStage() {
       }
     </div>
   }
-}
-
-fn go_and_paint() {
-  go_to(:paint)
-  shield.raise()
 }
 
 view UndoButtons() {

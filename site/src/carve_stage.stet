@@ -7,7 +7,6 @@ import ./grid { cell_count, cell_mm }
 import ./guide { Guide, print }
 import ./shapes
 import ./sheet { Sheet }
-import ./shield
 import ./stages
 import ./studio
 import ./wood
@@ -80,7 +79,6 @@ pub view CarveStage() {
 view Record(block: Size, guide: Guide) {
   fn toggle() {
     if guide.letter is some(letter) { studio.release(letter) } else { studio.mark(block) }
-    shield.raise()
   }
 
   <section class="record" aria-label="Carving">

@@ -50,7 +50,7 @@ view AddInk() {
     <menus.Menu class="small">
       view label() { <Icon name={icons.plus}/>"Add ink" }
       for pigment in Pigment.all {
-        <menus.MenuItem on.click={add(pigment)}>
+        <menus.MenuItem on.click={studio.add_ink(pigment.ink(studio.inks))}>
           <Swatch color={pigment.color()}/>{pigment.label}
         </menus.MenuItem>
       }
@@ -99,26 +99,17 @@ view MergeInk() {
     view label() { <Icon name={icons.merge}/>"Merge into…" }
     for position, ink in studio.inks key position {
       if position == studio.selected { continue }
-      <menus.MenuItem on.click={merge_into(position)}>
+      <menus.MenuItem on.click={studio.merge_into(position)}>
         <Swatch color={ink.tint()}/><span class="choice">{ink.label()}</span>
       </menus.MenuItem>
     }
   </menus.Menu>
 }
 
-fn merge_into(chosen: Size) {
-  studio.merge_into(chosen)
-  shield.raise()
-}
-
-fn add(pigment: Pigment) {
-  studio.add_ink(pigment.ink(studio.inks))
-  shield.raise()
-}
-
 // The second half of a double click would remove the next ink too.
 fn remove(click: PointerEvent) {
   if click.click_count <= 1 { studio.remove_ink(studio.selected) }
+  shield.raise()
 }
 
 fn rename(name: Str) {

@@ -49,6 +49,7 @@ view Tools() {
       </button>
     }
   </div>
+
   // This is above the sheet, so it mustn't come or go during a stroke.
   if painter.working_tool is :brush | :eraser {
     <div class="row">

@@ -1,1 +1,1 @@
-.shield { position: fixed; z-index: 1; width: 3rem; height: 3rem; translate: -50% -50%; }
+.shield { all: unset; position: fixed; width: 3rem; height: 3rem; translate: -50% -50%; }

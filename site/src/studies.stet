@@ -9,7 +9,6 @@ import ./drawer
 import ./samples
 import ./shapes
 import ./sheet { Sheet }
-import ./shield
 import ./studio
 import ./study { Study }
 import ./study_file
@@ -39,12 +38,7 @@ pub view StudiesDialog(on.close) {
     }
   }
 
-  <dialog.Dialog
-    class="studies"
-    aria-label="Studies"
-    on.close={on.close()}
-    on.pointerdown={shield.note(event)}
-  >
+  <dialog.Dialog class="studies" aria-label="Studies" on.close={on.close()}>
     <div class="spread">
       <h2>"This study"</h2>
       <button class="ghost icon" aria-label="Close" on.click={on.close()}>
