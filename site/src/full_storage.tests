@@ -1,7 +1,9 @@
 // Opening a study when the browser has little or no room to store anything.
-import test_tabs { BrowserTab, open_tab }
-import ./bench { choose, saved_study }
+import test_tabs { BrowserTab, open_blank_tab, open_tab }
+import ./bench { choose, four_inks, listed, open_file, open_with, saved_study, titled }
+import ./design { Design }
 import ./samples
+import ./study { Study }
 
 with test_tabs
 
@@ -12,6 +14,7 @@ const quota = 5 * 1024 * 1024 - 400
 // Unlike `set_storage_full`, this lets a smaller text be saved over a larger, as a browser does.
 fn fill_storage(tab: BrowserTab, leaving: Int) {
   used = tab.stored_keys(:unsent).sum(key => tab.stored(:unsent, key)?.size else 0)
+    + (tab.stored(:local, "woodblock-study")?.size else 0)
   tab.store(:local, "other data", "x".repeat(quota - used - leaving))
 }
 
@@ -23,4 +26,51 @@ test "a saved study that can't be listed isn't overwritten by the blank sheet" {
   choose(tab, "Blank sheet")
   tab.reload()
   expect saved_study(tab).design.inks == samples.fuji().inks[1..]
+}
+
+// Mine takes about 7,000 characters, and Large about 17,000. So with 8,000 to spare there's room to
+// list Mine, but not to save Large in its place.
+test "however little room there is, and however a study is opened, no saved one is lost" {
+  set_time_limit(120s)
+  tab = open_tab("/")
+  open_file(tab, Study(Design { title: "Large", inks: samples.fuji().inks }))
+  open_file(tab, Study(Design { title: "Mine", inks: four_inks() }))
+  choose(tab, "Blank sheet")
+  way = each("file", "list", "undo", "redo", "list over a sample")
+  if way != "list over a sample" { tab.click("Undo") }
+
+  fill_storage(tab, leaving: each(0, 8000))
+  match way {
+    "file" => open_file(tab, titled("Small"))
+    "undo" => tab.click("Undo")
+    "redo" => tab.click("Redo")
+    else => choose(tab, "Large")
+  }
+
+  tab.reload()
+  kept = listed(tab) + [saved_study(tab).design.title]
+  expect kept.has("Mine") and kept.has("Large")
+}
+
+test "nor is one that an earlier version saved" {
+  set_time_limit(120s)
+  tab = open_with(samples.fuji().inks)
+  fill_storage(tab, leaving: 8000)
+  choose(tab, "Blank sheet")
+  tab.reload()
+  expect tab.is_visible("10 inks on 5 blocks")
+}
+
+test "where the browser stores nothing at all, studies still open and trade places" {
+  set_time_limit(120s)
+  tab = open_blank_tab()
+  tab.set_storage_full(true)
+  tab.visit("/")
+  for title in ["Keep", "A", "B"] { open_file(tab, titled(title)) }
+  tab.type("Strength", "50")
+  choose(tab, "A")
+  tab.type("Strength", "60")
+  expect listed(tab) == ["B", "Keep"]
+  choose(tab, "B")
+  expect tab.value("Strength") == "50" and listed(tab) == ["A", "Keep"]
 }
