@@ -28,6 +28,8 @@ Set the **distance** in the panel of blocks. Its bars show how many blocks each 
 
 - It leaves the list, and the one that it replaces is listed first, unless that's an untouched sample. A sample is untouched if only its distance or order changed.
 - Opening a study that isn't listed, over a full list, drops the last of the 12. A file counts as listed only if it's the same as a listed study in every way.
+- **A saved study that can't be listed isn't overwritten.** If the site's storage is too full to list the open study, opening another is refused with the reason, even by Undo or Redo. Listing takes room for one more study, even in a full list.
+- If there's no room to save the study that's opened, it's shown all the same, and nothing leaves the list, which can then have more than 12. Where the browser has stored nothing, studies open as usual, and last until a reload.
 
 ### Merging inks
 
@@ -97,7 +99,7 @@ These are proved too:
 - The shapes for an ink on a guide fill just its cells, and its outline goes all the way round them and nowhere else. The shapes for a picture put each color on just its cells ([shapes.stet](site/src/shapes.stet)).
 - A plan's code is made from a description of what its blocks print. Two plans have the same description just when, block for block, they have the same separate areas. Their guides then leave the same wood to print, but may differ in which ink goes on each area, and in spare wood ([plan.stet](site/src/plan.stet)). Turning the description into the code is only tested.
 - A guide's four quarters for A4 are each 232 × 168 mm, at the guide's four corners, and every cell is whole on one of them. Two that share an edge have two whole crosses in common, at least 100 mm apart, and no cross is on a mark ([quarters.stet](site/src/quarters.stet)).
-- When two studies trade places, the replaced one is first in the list, the opened one isn't in it, and nothing else is added. If the opened one was listed, no other is dropped. If it wasn't, only the last of 12 can be. The list stays within 12 ([drawer.stet](site/src/drawer.stet)).
+- When two studies trade places, the replaced one is first in the list, the opened one isn't in it, and nothing else is added. If the opened one was listed, no other is dropped. If it wasn't, only the last of 12 can be. If the list had no more than 12 others, it ends with no more than 12. Choosing which two trade, and storing the list, are only tested ([drawer.stet](site/src/drawer.stet)).
 
 ### Where the proofs stop
 
@@ -117,6 +119,7 @@ The proofs cover what's worked out: the studies, plans, shapes and colors. They 
 | That "Merge into…" merges the two inks that were picked, just once, that a refusal saves nothing, and that one Undo takes it back | Examples by pointer, finger and keys in [merging.tests](site/src/merging.tests), and with carved inks in [carved_inks.tests](site/src/carved_inks.tests). |
 | Saving and opening files | Generated studies are read back, carved blocks included, and damaged ones are refused. |
 | That the open study and the replaced ones are kept | A study is replaced in each way, from either of two tabs, and opened again after a reload. [going_back.tests](site/src/going_back.tests) compares the list with a plain model over random steps, which checks its order, and when Undo and Redo trade places. [test/crash.py](test/crash.py) kills Chromium and starts it again. |
+| That full storage loses no saved study | [full_storage.tests](site/src/full_storage.tests) fills Chromium's storage, opens a study in each way, and reloads. |
 | That the sheet holds still during a stroke | [still_sheet.tests](site/src/still_sheet.tests) drags every tool in Chromium, by mouse or finger, on scrolled pages from 320 to 1280 px wide. No real phone has been tried. |
 | That a double click works no other control | [shield.tests](site/src/shield.tests) has examples. [slow/double_press.py](slow/double_press.py), which is run by hand, presses each kind of button, slider and switch twice, on four screens. |
 | The figures on the page, the shapes that the tools paint, and Undo | Examples. |

@@ -7,11 +7,31 @@ import ./study_file { SavedStudy, to_saved }
 
 pub const capacity = 12
 
-live slot = storage.slot("woodblock-drawer", List<SavedStudy>(), area: :unsent)
+const key = "woodblock-drawer"
+
+live slot = storage.slot(key, List<SavedStudy>(), area: :unsent)
 
 pub live studies = @slot.value.filter_map(saved => saved.study())
 
-// The study that's being opened leaves the drawer, and the one that it replaces goes in first.
+// Whether the browser has kept any list.
+pub fn is_stored() -> Bool { Storage.get(:unsent, key) is not none }
+
+// Adds a study that's about to be replaced, and takes nothing out, even if the drawer is full. It's
+// false if the browser wouldn't store that, and the drawer is then as it was.
+pub fn secure(replaced: Study) -> Bool {
+  saved = to_keep(replaced) else return true
+  is_added = @slot.change(it => {
+    is_new = not it.has(saved)
+    if is_new { it.insert(0, saved) }
+    is_new
+  })
+
+  if not @slot.has_failed { return true }
+  if is_added { @slot.change(it => it.retain(other => other != saved)) }
+  false
+}
+
+// The study that was opened leaves the drawer, and the one that it replaced goes in first.
 pub fn trade(replaced: Study, opened: Study) {
   (put_in, taken_out) = (to_keep(replaced), to_saved(opened))
   @slot.change(it => it = traded(it, put_in, taken_out))
@@ -26,7 +46,11 @@ fn to_keep(study: Study) -> SavedStudy? {
 fn traded(kept: [SavedStudy], replaced: SavedStudy?, opened: SavedStudy) -> List<SavedStudy> {
   claim if replaced is not none { result.first() == replaced }
   claim every study in result { study == replaced or (kept.has(study) and study != opened) }
-  claim if kept.size <= capacity { result.size <= capacity }
+
+  // The replaced study may be in the drawer already, as one too many.
+  claim if kept.count(study => study != replaced) <= capacity and replaced != opened {
+    result.size <= capacity
+  }
 
   // Going back to a study loses none.
   claim if kept.has(opened) {
@@ -35,13 +59,17 @@ fn traded(kept: [SavedStudy], replaced: SavedStudy?, opened: SavedStudy) -> List
 
   // Otherwise only the last study in a full drawer makes way, and only for one that's put in.
   spec safe = if replaced is none { capacity } else { capacity - 1 }
-  claim every i in 0..min(kept.size, safe) { kept[i] == opened or result.has(kept[i]) }
+  claim every i, study in kept {
+    if kept[..i].count(earlier => earlier != replaced) < safe { study == opened or result.has(study) }
+  }
 
   var all = List<SavedStudy>()
   if replaced is some(first) { all.push(first) }
   is_back = kept.has(opened)
   for i, study in kept {
-    invariant all.size <= if kept[..i].has(opened) { i } else { i + 1 }
+    spec others = kept[..i].count(earlier => earlier != replaced)
+    invariant all.size <= others + (if replaced is none { 0 } else { 1 })
+    invariant if kept[..i].has(opened) and replaced != opened { all.size <= others }
     invariant is_back or all.size <= capacity
 
     if study != replaced and study != opened and (is_back or all.size < capacity) {

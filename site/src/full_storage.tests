@@ -1,5 +1,5 @@
 // Opening a study when the browser has little or no room to store anything.
-import test_tabs { BrowserTab, open_blank_tab, open_tab }
+import test_tabs { BrowserTab, css, open_blank_tab, open_tab, role }
 import ./bench { choose, four_inks, listed, open_file, open_with, saved_study, titled }
 import ./design { Design }
 import ./samples
@@ -24,6 +24,11 @@ test "a saved study that can't be listed isn't overwritten by the blank sheet" {
   tab.click("Remove this ink")
   fill_storage(tab, leaving: 0)
   choose(tab, "Blank sheet")
+  expect tab.has_text(
+    css("dialog .alert"),
+    "Untitled study wasn't opened, since this browser has no room",
+  )
+  expect tab.value("Title") == "Fuji at dawn" and tab.count(css(".replaced button")) == 0
   tab.reload()
   expect saved_study(tab).design.inks == samples.fuji().inks[1..]
 }
@@ -52,7 +57,26 @@ test "however little room there is, and however a study is opened, no saved one 
   expect kept.has("Mine") and kept.has("Large")
 }
 
-test "nor is one that an earlier version saved" {
+test "a refusal leaves the list, Undo and Redo as they were, to be used once there's room" {
+  set_time_limit(120s)
+  tab = open_tab("/")
+  for title in ["A", "B", "C"] { open_file(tab, titled(title)) }
+  tab.click("Undo")
+  fill_storage(tab, leaving: 0)
+  choose(tab, "Carp and lotus")
+  tab.press("escape")
+  for button in ["Undo", "Redo", "Undo"] { tab.click(role(:button, button)) }
+  expect tab.has_text(css("body"), "C wasn't opened")
+  expect saved_study(tab) == titled("B") and listed(tab) == ["C", "A"]
+
+  tab.store(:local, "other data", none)
+  (button, title, others) = each(("Undo", "A", "B C"), ("Redo", "C", "B A"))
+  tab.click(role(:button, button))
+  tab.reload()
+  expect saved_study(tab) == titled(title) and listed(tab).join(" ") == others
+}
+
+test "a study that an earlier version saved isn't lost either" {
   set_time_limit(120s)
   tab = open_with(samples.fuji().inks)
   fill_storage(tab, leaving: 8000)

@@ -20,11 +20,16 @@ pub view StudiesDialog(on.close) {
   var problem: Text? = none
 
   fn open(study: Study) {
-    if study != studio.study {
+    is_another = study != studio.study
+    studio.open(study) catch refusal {
+      @problem = refusal.reason()
+      return Window.scroll_into_view("problem")
+    }
+
+    if is_another {
       toasts.show("Opened {study.design.label()}. Undo brings back the study before it.")
     }
 
-    studio.open(study)
     on.close()
   }
 
@@ -67,7 +72,9 @@ pub view StudiesDialog(on.close) {
         <Icon name={icons.folder_open}/>"Open a file"
       </uploads.FileButton>
     </div>
-    if @problem is some(problem) { <p class="alert danger" role="alert">{problem}</p> }
+    if @problem is some(problem) {
+      <p id="problem" class="alert danger" role="alert">{problem}</p>
+    }
     <Gallery on.choose={open(Study(value))}/>
     <Replaced on.choose={open(value)}/>
   </dialog.Dialog>

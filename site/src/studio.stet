@@ -19,16 +19,25 @@ import ./wood { Letter, wood_of }
 // A control that makes many small changes in a row, which Undo takes back together.
 pub type Control = title | distance | name(ink: Size) | pigment(ink: Size) | strength(ink: Size)
 
+// The study with this title wasn't opened, since the open one couldn't be listed.
+pub data NoRoom { title: Text }
+
+pub fn NoRoom.reason(self) -> Text {
+  "{@title} wasn't opened, since this browser has no room to keep the open study. Save your work as a file before you clear this site's storage."
+}
+
 // A value that's left this long was chosen, and not just passed through.
 const pause = 1s
 
+const key = "woodblock-study"
+
 // Earlier versions of the page kept the study here. It's shown until the first change is saved.
 live former_slot =
-  storage.slot("woodblock-study", to_saved(Study(samples.fuji())), from_text: read_saved)
+  storage.slot(key, to_saved(Study(samples.fuji())), from_text: read_saved)
 
 // `:unsent` is the area that outlasts a browser that's killed.
 live slot = storage.slot(
-  "woodblock-study",
+  key,
   @former_slot.value,
   from_text: read_saved,
   area: :unsent,
@@ -111,18 +120,36 @@ fn change(next: Study, control: Control? = none) {
 
 pub fn go_back() {
   var earlier = copy @version
-  if @history.undo(edit earlier) { show(earlier) }
+  if not @history.undo(edit earlier) { return }
+  show(earlier) catch refusal {
+    @history.redo(edit earlier)
+    toasts.show(refusal.reason())
+  }
 }
 
 pub fn go_forward() {
   var later = copy @version
-  if @history.redo(edit later) { show(later) }
+  if not @history.redo(edit later) { return }
+  show(later) catch refusal {
+    @history.undo(edit later)
+    toasts.show(refusal.reason())
+  }
 }
 
 fn show(next: Version) {
-  if next.opening != @opening { drawer.trade(@study, next.study) }
-  save(next.study)
+  if next.opening == @opening { save(next.study) } else { replace_with(next.study) }
   @opening = next.opening
+}
+
+// Any of these writes can fail for want of room. So the open study is listed before it's
+// overwritten, and none leaves the list until the other is saved. Where nothing is stored, nothing
+// can be lost, so the page carries on.
+fn replace_with(other: Study) {
+  replaced = copy @study
+  is_stored = Storage.get(:unsent, key) is not none or Storage.get(:local, key) is not none
+  if not drawer.secure(replaced) and is_stored { fail NoRoom { title: other.design.short_label() } }
+  save(other)
+  if not @slot.has_failed or not drawer.is_stored() { drawer.trade(replaced, other) }
 }
 
 pub fn select(position: Size) { @chosen_ink = position }
@@ -176,10 +203,11 @@ fn explain(refusal: NothingToPrint) {
 
 pub fn set_title(title: Str) { change(@study.with_title(title), :title) }
 
-pub fn open(other: Study) {
+pub fn open(other: Study) fails NoRoom {
   if other != @study {
-    @history.record(@version)
+    before = copy @version
     show(Version { study: other, opening: @opening + 1 })
+    @history.record(before)
   }
 
   select(0)
