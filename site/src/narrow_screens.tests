@@ -1,7 +1,9 @@
 // Every stage fits from 320 px up, with its figures whole.
-import test_tabs { css }
-import ./bench { open_on_device }
+import test_tabs { BrowserTab, css }
+import ./bench { mark, open_on_device, point_at_cell }
+import ./color
 import ./design { Inks }
+import ./grid
 import ./samples
 import ./sketches { box, ink }
 
@@ -17,5 +19,46 @@ test "no stage scrolls sideways at 320 px, in Fuji or with the widest names" {
   for stage in ["Paint", "Carve", "Print", "Slip"] {
     tab.click(stage)
     expect not tab.overflows_horizontally(css("html"))
+  }
+}
+
+// Nothing spills out of these, or is cut off inside them.
+const boxes =
+  "html, .panel, .caption, .totals, .totals *, .neighbor, .neighbor small, [role=region]"
+
+// Each is on one line, and on the screen.
+fn expect_whole(tab: BrowserTab, figures: Str, width: Int) {
+  for figure in tab.bounding_boxes(css(figures)) {
+    expect 0.0 <= figure.x and figure.x + figure.width <= F64(width) and figure.height < 26.0
+  }
+}
+
+// Two inks are in stripes, which have the largest figures in Slip. A third is carved, so its name
+// is under the sheet, and the gaps have their longest heading. The widths are where the layout
+// changes.
+test "every stage fits at any width, with wide names, large figures and a carved block" {
+  set_time_limit(120s)
+  var inks = wide_names(5)
+  for i in 0..2 {
+    inks[i].area = grid.area_where(cell => cell % 2 == i and cell % 48 < 36)
+  }
+
+  inks[4].area = box(47, 0, 1, 1)
+  inks[4].pigment = color.Color.parse("#000000") else panic("not a color")
+  tab = open_on_device(inks, 320, 800, has_touch: each(false, true))
+  mark(tab, 3)
+  for stage in ["Paint", "Carve", "Print", "Slip"] {
+    tab.click(stage)
+    if stage == "Paint" { tab.click(css(".inks button:last-child")) }
+    for width in [320, 360, 480, 640, 801, 1153] {
+      tab.resize(width, 800)
+      if stage == "Paint" {
+        point_at_cell(tab, 20, 5)
+        expect_whole(tab, ".neighbor small", width)
+      }
+
+      if stage == "Slip" { expect_whole(tab, ".totals dd, .totals dt", width) }
+      expect not tab.overflows_horizontally(css(boxes))
+    }
   }
 }
