@@ -2,7 +2,7 @@
 
 Every block of a woodblock print takes days to carve, but inks that lie far enough apart can be brushed on the same one. On this page you paint a study in up to 12 transparent inks, on 48 × 32 cells, and it's sorted onto as few blocks as the distance that you choose allows. Mark the blocks that you've carved, and the rest are planned around them.
 
-It runs in the browser, with no server. It's written in Stet, whose pages are experimental, and has only been tried in Chromium.
+It runs in the browser, with no server. It's written in Stet, whose pages are experimental, and has only been tried in Chromium. Every stage fits a screen from 320 px up.
 
     stet run --watch    # serves it at http://127.0.0.1:8080 (needs Node 22.15 or later)
     stet prove          # proves the claims
@@ -122,6 +122,7 @@ The proofs cover what's worked out: the studies, plans, shapes and colors. They 
 | That full storage loses no saved study | [full_storage.tests](site/src/full_storage.tests) fills Chromium's storage, opens a study in each way, and reloads. |
 | That the sheet holds still during a stroke | [still_sheet.tests](site/src/still_sheet.tests) drags every tool in Chromium, by mouse or finger, on scrolled pages from 320 to 1280 px wide. No real phone has been tried. |
 | That a double click works no other control | [shield.tests](site/src/shield.tests) has examples. [slow/double_press.py](slow/double_press.py), which is run by hand, presses each kind of button, slider and switch twice, on four screens. |
+| That every stage fits, with its figures whole | [narrow_screens.tests](site/src/narrow_screens.tests) measures each at six widths from 320 px up, with the widest names. |
 | The figures on the page, the shapes that the tools paint, and Undo | Examples. |
 
 A study from a file or from the browser's storage is checked as it's read, and refused whole if any part is wrong.

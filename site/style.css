@@ -44,6 +44,9 @@ output { font-variant-numeric: tabular-nums; }
   margin-inline: auto;
 }
 
+/* These can quote a name or a title that has nowhere to break. */
+.caption, .alert, .toasts { overflow-wrap: anywhere; }
+
 .caption { margin: 0; color: var(--muted-foreground); font-size: 0.8125rem; text-align: center; }
 
 /* A list of buttons, of which one is chosen. */

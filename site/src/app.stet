@@ -52,7 +52,7 @@ view Page() {
     <BlocksPanel/>
     if @shows_studies { <StudiesDialog on.close={@shows_studies = false}/> }
     <Shield/>
-    <toasts.ToastList/>
+    <toasts.ToastList class="toasts"/>
     <tooltips.Tooltips/>
   </div>
 }

@@ -18,6 +18,5 @@ path { pointer-events: none; }
   inset: 0 0 auto;
   z-index: 1;
   background: linear-gradient(transparent, var(--bench) 1.5em);
-  overflow-wrap: anywhere;
   pointer-events: none;
 }

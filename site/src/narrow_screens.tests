@@ -1,6 +1,6 @@
 // Every stage fits from 320 px up, with its figures whole.
 import test_tabs { BrowserTab, css }
-import ./bench { mark, open_on_device, point_at_cell }
+import ./bench { mark, open_file, open_on_device, point_at_cell, titled }
 import ./color
 import ./design { Inks }
 import ./grid
@@ -61,4 +61,17 @@ test "every stage fits at any width, with wide names, large figures and a carved
       expect not tab.overflows_horizontally(css(boxes))
     }
   }
+}
+
+test "a message that quotes a wide name fits too" {
+  set_time_limit(120s)
+  tab = open_on_device(wide_names(1), 320, 800, has_touch: false)
+  name = "W".repeat(60)
+  open_file(tab, titled(name))
+  expect tab.has_text(css(".toasts"), name) and not tab.overflows_horizontally(css(".toasts"))
+
+  tab.click("Studies")
+  tab.add_file(name, "application/json", "smudged".bytes)
+  tab.type(css("input[type=file]"), name)
+  expect tab.has_text(css(".alert"), name) and not tab.overflows_horizontally(css("dialog"))
 }

@@ -4,15 +4,15 @@ dl { display: grid; grid-template-columns: auto minmax(0, 1fr); align-items: bas
 dd { display: flex; flex-wrap: wrap; gap: 0.25rem; margin: 0; }
 
 .neighbor {
-  display: inline-flex;
-  align-items: baseline;
-  gap: 0.35em;
   padding: 0.1rem 0.5rem;
   border: 1px solid var(--rule);
   border-radius: 1rem;
+  overflow-wrap: anywhere;
   cursor: help;
 }
 
+.neighbor :global(.swatch) { margin-inline-end: 0.35em; }
+.neighbor small { white-space: nowrap; }
 .neighbor:hover { background: var(--bench); }
 
 path { pointer-events: none; }
