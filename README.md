@@ -2,7 +2,7 @@
 
 Every block of a woodblock print takes days to carve, but inks that lie far enough apart can be brushed on the same one. On this page you paint a study in up to 12 transparent inks, on 48 × 32 cells, and it's sorted onto as few blocks as the distance that you choose allows. Mark the blocks that you've carved, and the rest are planned around them.
 
-It runs in the browser, with no server. It's written in Stet, whose pages are experimental, and has only been tried in Chromium. Every stage fits a screen from 320 px up.
+It runs in the browser, with no server. It's written in Stet, whose pages are experimental, and has only been tried in Chromium. Every stage fits a screen from 320 px up. High contrast mode isn't supported.
 
     stet run --watch    # serves it at http://127.0.0.1:8080 (needs Node 22.15 or later)
     stet prove          # proves the claims
@@ -15,7 +15,7 @@ It runs in the browser, with no server. It's written in Stet, whose pages are ex
 Set the **distance** in the panel of blocks. Its bars show how many blocks each distance would take, carved and new together.
 
 - **Paint** with a pointer, a finger, or Space and the arrow keys. Overlap inks to mix them. Under the sheet is the gap from the ink in hand to each of the others, and pointing at one shows where they come closest. The keys B, E, R, O, F and M pick the tools, Ctrl+Z undoes, and Escape drops a stroke. The sheet holds still from a press to its lift, so a long list of a cell's inks lies over what's below it.
-- **Carve** shows each block's reversed guide, and downloads it as a full-size SVG, or all of them as one file for A4. It's also where a block is marked as carved.
+- **Carve** shows each block's reversed guide, and downloads it as a full-size SVG, or all of them as one file for A4. On a guide the tinted areas stay standing, so check a pale one against the screen. This stage is also where a block is marked as carved.
 - **Print** shows the printing order and the picture after each impression, and downloads them as a schedule for the workshop.
 - **Slip** moves one impression by up to 6 mm each way, and measures the bare paper, wrong color and stray ink.
 - **Studies** has a blank sheet and three samples, and saves and opens files. The browser keeps the study that's open, and the last 12 that others were opened over, even if it crashes. Undo goes back 200 steps, and is cleared by a reload or by a change in another tab. Changes to one field are a single step until you pause for a second.
@@ -61,7 +61,7 @@ A change of distance, order, color or painting can regroup or renumber the block
 - It depends only on what the blocks print: their order, and the separate area of each ink on each block. So it's the same in any browser, on any day.
 - Two different carvings have the same code by a chance of **1 in 110 billion** (24⁸). It's taken from a SHA-256 hash, and written in 23456789ACEFHJKMNPRTVWXY, which leaves out the look-alikes.
 - A carved block fits each later plan, whatever its code, once its spare wood is cut away. Letters and spare wood aren't in the code, so an older guide with the same code may show others.
-- It doesn't vouch for names or colors. If an ink is renamed, or two inks with the very same area trade blocks, older guides still carve the right blocks but may name the wrong ink. Print by the latest schedule.
+- It doesn't tell which ink goes where, or vouch for names or colors. If an ink is renamed, or two inks with the very same area trade blocks, older guides still carve the right blocks but may name the wrong ink. Print by the latest schedule.
 
 ### Guides for A4
 
@@ -99,7 +99,7 @@ These are proved too:
 - The shapes for an ink on a guide fill just its cells, and its outline goes all the way round them and nowhere else. The shapes for a picture put each color on just its cells ([shapes.stet](site/src/shapes.stet)).
 - A plan's code is made from a description of what its blocks print. Two plans have the same description just when, block for block, they have the same separate areas. Their guides then leave the same wood to print, but may differ in which ink goes on each area, and in spare wood ([plan.stet](site/src/plan.stet)). Turning the description into the code is only tested.
 - A guide's four quarters for A4 are each 232 × 168 mm, at the guide's four corners, and every cell is whole on one of them. Two that share an edge have two whole crosses in common, at least 100 mm apart, and no cross is on a mark ([quarters.stet](site/src/quarters.stet)).
-- When two studies trade places, the replaced one is first in the list, the opened one isn't in it, and nothing else is added. If the opened one was listed, no other is dropped. If it wasn't, only the last of 12 can be. If the list had no more than 12 others, it ends with no more than 12. Choosing which two trade, and storing the list, are only tested ([drawer.stet](site/src/drawer.stet)).
+- When two studies trade places, the replaced one is first in the list if it's to be kept, the opened one isn't in it, and nothing else is added. If the opened one was listed, no other is dropped. If it wasn't, only a study that would be past the 12th place can be. If the list had no more than 12 others, it ends with no more than 12. When they trade, which samples are untouched, and storing the list are only tested ([drawer.stet](site/src/drawer.stet)).
 
 ### Where the proofs stop
 
@@ -137,7 +137,7 @@ A study from a file or from the browser's storage is checked as it's read, and r
 - **An impression** prints all of one block's inks together, so they slip together too.
 - **The order** is lightest first, darkest first or smallest area first. A block is as dark as its darkest ink. Blocks are numbered in printing order, so a change of order or color can renumber them.
 - **A carved ink that's wholly erased** is listed with its block until the cuts are done, but isn't named on the guide, since it prints nothing.
-- **Two inks on one carved block** can't be merged until it's released, since each prints only on its own wood. (One that's wholly erased can still be given up.) One brush could ink both areas, so whether the wood should pass to the chosen ink is a question for the owner.
+- **Two inks on one carved block** can't be merged until it's released, since each prints only on its own wood. (One that's wholly erased can still be given up.) Giving both one pigment and strength prints the same picture.
 - **Blocks that tie** in the order go by the first ink that each prints, in the list of inks.
 - **A file's records** have letters from A to L, and the wood of at most 12 inks to a block, since the page can make no others.
 - **Inks mix** as colored filters do, so every order ends in the same picture. Real pigments will differ somewhat.

@@ -1,5 +1,5 @@
 import test_tabs { BrowserTab, css, open_tab, role }
-import ./bench { blocks, choose, four_inks, open_file, open_with, stacked_inks }
+import ./bench { blocks, choose, four_inks, listed, open_file, open_with, stacked_inks }
 import ./design { Design }
 import ./study_file
 
@@ -22,6 +22,15 @@ test "a blank sheet or a sample opens at 3 cells, lightest first" {
   choose(tab, each("Blank sheet", "Carp and lotus"))
   study = study_file.parse(as_file(tab)) else panic("it can't be read")
   expect study.distance == 3 and study.order == :lightest_first
+}
+
+test "a sample is untouched if only its distance or order changed" {
+  tab = open_tab("/")
+  tab.click("Print")
+  tab.type("Order", "Darkest first")
+  tab.type("Distance", "7")
+  choose(tab, "Blank sheet")
+  expect listed(tab).is_empty()
 }
 
 test "a blank study can be opened from any stage" {
