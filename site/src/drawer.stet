@@ -60,7 +60,9 @@ fn traded(kept: [SavedStudy], replaced: SavedStudy?, opened: SavedStudy) -> List
   // Otherwise only the last study in a full drawer makes way, and only for one that's put in.
   spec safe = if replaced is none { capacity } else { capacity - 1 }
   claim every i, study in kept {
-    if kept[..i].count(earlier => earlier != replaced) < safe { study == opened or result.has(study) }
+    if kept[..i].count(earlier => earlier != replaced) < safe {
+      study == opened or result.has(study)
+    }
   }
 
   var all = List<SavedStudy>()
@@ -68,6 +70,7 @@ fn traded(kept: [SavedStudy], replaced: SavedStudy?, opened: SavedStudy) -> List
   is_back = kept.has(opened)
   for i, study in kept {
     spec others = kept[..i].count(earlier => earlier != replaced)
+
     invariant all.size <= others + (if replaced is none { 0 } else { 1 })
     invariant if kept[..i].has(opened) and replaced != opened { all.size <= others }
     invariant is_back or all.size <= capacity

@@ -32,8 +32,7 @@ const pause = 1s
 const key = "woodblock-study"
 
 // Earlier versions of the page kept the study here. It's shown until the first change is saved.
-live former_slot =
-  storage.slot(key, to_saved(Study(samples.fuji())), from_text: read_saved)
+live former_slot = storage.slot(key, to_saved(Study(samples.fuji())), from_text: read_saved)
 
 // `:unsent` is the area that outlasts a browser that's killed.
 live slot = storage.slot(
