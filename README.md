@@ -24,10 +24,10 @@ Set the **distance** in the panel of blocks. Its bars show how many blocks each 
 
 ### Replaced studies
 
-**A study that comes back, from "Replaced earlier" or by Undo or Redo, trades places with the open one, so going back loses no study.**
+**A study that comes back, from "Replaced earlier" or by Undo or Redo, trades places with the open one, so going back to a listed study loses none.**
 
 - It leaves the list, and the one that it replaces is listed first, unless that's an untouched sample. A sample is untouched if only its distance or order changed.
-- Opening a study that isn't listed, over a full list, drops the last of the 12. A file counts as listed only if it's the same as a listed study in every way.
+- Opening a study that isn't listed, over a full list, drops the last of the 12. So can going back to an untouched sample by Undo or Redo, since that's never listed. A file counts as listed only if it's the same as a listed study in every way.
 - **A saved study that can't be listed isn't overwritten.** If the site's storage is too full to list the open study, opening another is refused with the reason, even by Undo or Redo. Listing takes room for one more study, even in a full list.
 - If there's no room to save the study that's opened, it's shown all the same, and nothing leaves the list, which can then have more than 12. Where the browser has stored nothing, studies open as usual, and last until a reload.
 
