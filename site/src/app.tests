@@ -1,5 +1,5 @@
 import test_tabs { css, open_blank_tab, open_tab, role, wait }
-import ./bench { drawn, four_inks, open_with, paint }
+import ./bench { choose, drawn, four_inks, open_with, paint }
 import ./design { Design }
 import ./samples
 import ./sketches { box, ink }
@@ -83,8 +83,7 @@ test "a double click on a control that goes away does just what one click does" 
 
 test "half a second later, that spot can be painted on" {
   tab = open_with(four_inks())
-  tab.click("Studies")
-  tab.click("Blank sheet")
+  choose(tab, "Blank sheet")
   wait(500ms)
   tab.pointer_down()
   tab.pointer_up()

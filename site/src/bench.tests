@@ -1,5 +1,5 @@
 // What the page tests share.
-import test_tabs { BrowserTab, css, open_blank_tab, role, wait }
+import test_tabs { BrowserTab, TestFile, css, open_blank_tab, role, wait }
 import ./design { Design, Inks }
 import ./sketches { box, dots, ink }
 import ./study { Study }
@@ -64,17 +64,25 @@ pub fn saved_study(tab: BrowserTab) -> Study {
 // A small study that's nobody's sample.
 pub fn titled(title: Str) -> Study { Study(Design { title, inks: red_and_blue() }) }
 
+// A click that moves, removes or changes its control covers that spot for this long, since a press
+// there would be taken for the second half of a double click.
+pub fn wait_out_double_click() { wait(500ms) }
+
 // Presses a button in the dialog of studies.
 pub fn choose(tab: BrowserTab, label: Str) {
   tab.click("Studies")
   tab.click(label)
 }
 
-pub fn open_file(tab: BrowserTab, study: Study) {
-  name = "{study.design.title}.json"
-  tab.click("Studies")
-  tab.add_file(name, "application/json", study_file.write(study).bytes)
+// Gives a file to the dialog of studies, which has to be open.
+pub fn pick_file(tab: BrowserTab, name: Str, text: Str) {
+  tab.add_file(name, "application/json", text.bytes)
   tab.type(css("input[type=file]"), name)
+}
+
+pub fn open_file(tab: BrowserTab, study: Study) {
+  tab.click("Studies")
+  pick_file(tab, "{study.design.title}.json", study_file.write(study))
 }
 
 // The titles under "Replaced earlier".
@@ -114,12 +122,17 @@ pub fn opaque(fill: Str) -> Text {
 
 pub fn blocks(tab: BrowserTab) -> List<Text> { tab.texts(css(".blocks li")) }
 
+pub fn choose_order(tab: BrowserTab, order: Str) {
+  tab.click("Print")
+  tab.type("Order", order)
+}
+
 // Shows the guide of the block with this number, and presses one of its buttons.
 pub fn press_for_block(tab: BrowserTab, number: Int, button: Str) {
   tab.click("Carve")
   tab.click(css(".choices button:nth-child({number})"))
   tab.click(button)
-  wait(500ms)  // Until then, a press on that spot is taken for half of a double click.
+  wait_out_double_click()
 }
 
 pub fn mark(tab: BrowserTab, number: Int) { press_for_block(tab, number, "Mark as carved") }
@@ -136,7 +149,7 @@ pub fn open_carved_pair() -> BrowserTab {
 pub fn add_ink(tab: BrowserTab, pigment: Str) {
   tab.click("Add ink")
   tab.click(role(:menuitem, pigment))
-  wait(500ms)
+  wait_out_double_click()
 }
 
 pub fn remove_ink(tab: BrowserTab, name: Str) {
@@ -149,7 +162,7 @@ pub fn merge(tab: BrowserTab, given_up: Str, chosen: Str) {
   tab.click("Paint with {given_up}")
   tab.click("Merge into…")
   tab.click(role(:menuitem, chosen))
-  wait(500ms)
+  wait_out_double_click()
 }
 
 // The code that the panel of blocks shows.
@@ -179,9 +192,9 @@ pub fn erase(tab: BrowserTab, column: Int, row: Int) {
   paint(tab, (column, row), (column, row))
 }
 
-pub fn download(tab: BrowserTab, button: Str) -> Text {
+pub fn download(tab: BrowserTab, button: Str) -> TestFile {
   wait(1s)  // Chromium drops any download after the tenth in one second.
   earlier = tab.downloads().size
   tab.click(button)
-  tab.downloads()[earlier].text()
+  tab.downloads()[earlier]
 }

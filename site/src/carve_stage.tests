@@ -1,5 +1,5 @@
 import test_tabs { BrowserTab, css, role }
-import ./bench { code_on_screen, four_inks, open_with }
+import ./bench { code_on_screen, download, four_inks, open_with }
 import ./samples
 
 with test_tabs
@@ -19,8 +19,7 @@ test "a guide is reversed, marks and all, on the screen and in its file" {
   expect tab.attribute(css("main .marks"), "d") == reversed_marks
   expect tab.has_text(css(".caption"), "Leave 2 of 1,536 cells standing.")
 
-  tab.click("Download this guide")
-  file = tab.downloads()[0]
+  file = download(tab, "Download this guide")
   expect file.name == "Trial - {code_on_screen(tab)} - block 2.svg"
   for part in [
     gray_face,
@@ -64,8 +63,7 @@ test "an ink's name can't break its guide's file" {
   tab = open_with(four_inks()[..1])
   tab.type("Ink name", "<b>Soot & glue")
   tab.click("Carve")
-  tab.click("Download this guide")
-  expect tab.downloads()[0].body.contains("&lt;b&gt;Soot &amp; glue")
+  expect download(tab, "Download this guide").body.contains("&lt;b&gt;Soot &amp; glue")
 }
 
 // XML forbids these, and a viewer would show an error in place of the guide.
@@ -74,8 +72,7 @@ test "nor can a control character that's pasted into the name" {
   tab.type("Ink name", "")
   tab.paste("Ink name", "Soot\u{b}glue")
   tab.click("Carve")
-  tab.click("Download this guide")
-  expect tab.downloads()[0].text().contains(">Soot\u{fffd}glue<")
+  expect download(tab, "Download this guide").text().contains(">Soot\u{fffd}glue<")
 }
 
 test "if the block on show is regrouped away, the last one is shown" {

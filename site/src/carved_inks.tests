@@ -1,8 +1,8 @@
 // What the page lets you do to an ink once it's carved. Columns and rows count from 0 here.
-import test_tabs { BrowserTab, css, role, wait }
+import test_tabs { BrowserTab, css }
 import ./bench {
-  add_ink, begin_stroke, blocks, drawn, erase, press_for_block, mark, merge, open_carved_pair,
-  open_with, paint, red_and_blue, remove_ink, saved_study,
+  add_ink, begin_stroke, blocks, drawn, erase, mark, merge, open_carved_pair, open_with, paint,
+  press_for_block, red_and_blue, remove_ink, saved_study,
 }
 import ./grid { Area }
 import ./sketches { dots }
@@ -68,9 +68,7 @@ test "once the cuts are done, those cells can't be painted back" {
 test "an erased ink is free again only when its wood has been cut away" {
   set_time_limit(120s)
   tab = open_carved_pair()
-  tab.click("Add ink")
-  tab.click(role(:menuitem, "Malachite"))
-  wait(500ms)
+  add_ink(tab, "Malachite")
   tab.type("Ink name", "Green")
   paint(tab, (47, 31), (47, 31))
   expect blocks(tab) == ["Block 1 Green", "Block 2 Carved A Red Blue"]

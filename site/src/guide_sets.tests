@@ -1,7 +1,10 @@
 // Guides are downloaded one by one, and the study may change in between. These tests tell which
 // belong together as a carver has to, from what's on the guides.
-import test_tabs { BrowserTab, css, open_tab, role, wait }
-import ./bench { code_on_screen, open_with, paint }
+import test_tabs { BrowserTab, css, open_tab }
+import ./bench {
+  add_ink, choose_order, code_on_screen, download, merge, open_with, paint, pick_file,
+  wait_out_double_click,
+}
 import ./color { Color }
 import ./design { Design, Ink, Inks }
 import ./grid { Area }
@@ -20,16 +23,8 @@ data Download { name: Text, drawing: Drawing }
 fn download_guide(tab: BrowserTab, number: Int) -> Download {
   tab.click("Carve")
   tab.click("Block {number}")
-  wait(1s)  // Chromium drops any download after the tenth in one second.
-  earlier = tab.downloads().size
-  tab.click("Download this guide")
-  file = tab.downloads()[earlier]
+  file = download(tab, "Download this guide")
   Download { name: file.name, drawing: drawings_in(file.text())[0] }
-}
-
-fn choose_order(tab: BrowserTab, order: Str) {
-  tab.click("Print")
-  tab.type("Order", order)
 }
 
 test "guides from before and after a change of order don't look like one set" with test_tabs {
@@ -57,20 +52,17 @@ test "the code outlasts all that isn't carved, but not the loss of one cell" wit
   tab.click("Paint with Indigo")
   tab.type("Ink name", "Night")
   expect code_on_screen(tab) == code
-  tab.click("Add ink")
-  tab.click(role(:menuitem, "Gamboge"))
-  wait(1s)
+  add_ink(tab, "Gamboge")
   expect tab.is_visible("Paint with Gamboge") and code_on_screen(tab) == code
   tab.click("Studies")
   tab.type("Title", "Fuji again")
-  tab.click("Save as a file")
+  file = download(tab, "Save as a file")
   expect code_on_screen(tab) == code
 
   fresh = open_with(bench.four_inks(), browser: "fresh")
   fresh.click("Studies")
-  fresh.add_file("again.json", "application/json", tab.downloads()[0].body)
-  fresh.type(css("input[type=file]"), "again.json")
-  wait(1s)
+  pick_file(fresh, "again.json", file.text())
+  wait_out_double_click()
   expect code_on_screen(fresh) == code
   fresh.click("Paint with Night")
   fresh.click("Eraser")

@@ -1,5 +1,5 @@
 import test_tabs { css, role, wait }
-import ./bench { drawn, four_inks, open_with, paint }
+import ./bench { add_ink, drawn, four_inks, open_with, paint }
 
 with test_tabs
 
@@ -9,6 +9,7 @@ test "each ink says which block it's on" {
     == ["Black Block 3", "Cyan Block 3", "Yellow Block 1", "Gray Block 2"]
 }
 
+// It doesn't wait, as `add_ink` would, since only the spot that was clicked is covered.
 test "a new ink is ready to paint with" {
   tab = open_with(four_inks())
   tab.click("Add ink")
@@ -19,10 +20,7 @@ test "a new ink is ready to paint with" {
 
 test "inks of one pigment are numbered, and there's room for twelve" {
   tab = open_with(four_inks())
-  for _ in 0..8 {
-    tab.click("Add ink")
-    tab.click(role(:menuitem, "Ochre"))
-  }
+  for _ in 0..8 { add_ink(tab, "Ochre") }
 
   expect tab.texts(css(".inks button")).last() == "Ochre 8 unused"
   expect tab.is_visible("A study can have 12.") and not tab.is_visible("Add ink")

@@ -1,7 +1,8 @@
 // Marking and releasing blocks on the page, and what it then says of them.
 import test_tabs { BrowserTab, css, open_tab, wait }
 import ./bench {
-  blocks, code_on_screen, download, mark, open_with, press_for_block, red_and_blue, remove_ink,
+  blocks, choose, choose_order, code_on_screen, download, mark, open_with, press_for_block,
+  red_and_blue, remove_ink,
 }
 import ./sketches { dots, ink }
 import ./tracing { drawings_in, pages_in }
@@ -22,8 +23,7 @@ test "marking changes no grouping, number or code, and a letter stays with its b
   expect blocks(tab)[3] == "Block 4 Carved B Dawn yellow Indigo Reed green"
   expect code_on_screen(tab) == "MH6JTX32" and progress(tab) == "2 carved, 3 left to carve"
 
-  tab.click("Print")
-  tab.type("Order", "Darkest first")
+  choose_order(tab, "Darkest first")
   listed = blocks(tab)
   expect listed[1] == "Block 2 Carved B Dawn yellow Indigo Reed green"
   expect listed[3] == "Block 4 Carved A Iron red Ripple blue"
@@ -40,15 +40,14 @@ test "a block's letter is with its number in each stage and each download" {
   tab = open_tab("/")
   mark(tab, 2)
   mark(tab, 4)
-  tab.click("Print")
-  tab.type("Order", "Darkest first")
+  choose_order(tab, "Darkest first")
   expect tab.texts(css(".choices button"))[3] == "4 Carved A Iron red Ripple blue"
 
   code = code_on_screen(tab)
   headings = ["1 of 5", "2 of 5 · Carved B", "3 of 5", "4 of 5 · Carved A", "5 of 5"].map(
     middle => "Block {middle} · Plan {code}"
   )
-  schedule = download(tab, "Download the schedule")
+  schedule = download(tab, "Download the schedule").text()
   expect schedule.contains(
     "<h2>Block 2 · Carved B: Dawn yellow 42%, Indigo 65%, Reed green 85%</h2>"
   )
@@ -58,8 +57,8 @@ test "a block's letter is with its number in each stage and each download" {
   tab.click("Carve")
   tab.click("Block 2 · Carved B")
   expect tab.texts(css(".record h2")) == ["Block 2 · Carved B"]
-  expect drawings_in(download(tab, "Download this guide"))[0].captions[1] == headings[1]
-  pages = pages_in(download(tab, "Download all guides for A4"))
+  expect drawings_in(download(tab, "Download this guide").text())[0].captions[1] == headings[1]
+  pages = pages_in(download(tab, "Download all guides for A4").text())
   expect pages.map(page => page.drawing.captions[1])
     == headings.flat_map(one => List.filled(4, one))
 
@@ -137,8 +136,7 @@ test "a sample with a carved block is kept among the replaced studies" {
   set_time_limit(120s)
   tab = open_tab("/")
   mark(tab, 2)
-  tab.click("Studies")
-  tab.click("Blank sheet")
+  choose(tab, "Blank sheet")
   tab.reload()
   tab.click("Studies")
   expect tab.texts(css(".replaced button")) == ["Fuji at dawn"]

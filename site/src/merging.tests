@@ -1,8 +1,8 @@
 // Merging one ink into another, on the page.
-import test_tabs { BrowserTab, becomes_true, css, open_blank_tab, open_tab, role, wait }
+import test_tabs { BrowserTab, becomes_true, css, open_blank_tab, open_tab, role }
 import ./bench {
-  add_ink, blocks, code_on_screen, download, drawn, four_inks, merge, open_with, picture_on_screen,
-  saved_study, visit_with,
+  add_ink, blocks, choose, code_on_screen, download, drawn, four_inks, merge, open_with,
+  picture_on_screen, saved_study, visit_with, wait_out_double_click,
 }
 import ./design { Ink, Inks, picture_of }
 import ./grid { size_of }
@@ -42,9 +42,8 @@ test "the list has the other inks in order, each with its swatch" {
 test "a merge can save a block, is one step to undo, and is saved" {
   set_time_limit(120s)
   tab = open_tab("/")
-  tab.click("Studies")
-  tab.click("Carp and lotus")
-  wait(500ms)
+  choose(tab, "Carp and lotus")
+  wait_out_double_click()
   (before, code) = (saved_study(tab), code_on_screen(tab))
   merge(tab, "Ripple blue", "Shadow indigo")
   after = saved_study(tab)
@@ -85,7 +84,7 @@ test "a cell that had both inks gets one coat, and the guide follows" {
   expect blocks(tab) == ["Block 1 Green Red"] and drawn(tab, "#fa7a72") == "M32 32h40v8h-40z"
 
   tab.click("Carve")
-  faces = drawings_in(download(tab, "Download this guide"))[0].faces()
+  faces = drawings_in(download(tab, "Download this guide").text())[0].faces()
   expect faces.map(face => face.area) == [box(0, 31, 1, 1), box(43, 0, 5, 1)]
 }
 
@@ -115,7 +114,7 @@ test "twelve inks of one name are merged one at a time, down to the last" {
   expect tab.value("Pigment") == "#ff00b0"
 
   for _ in 0..10 {
-    wait(500ms)
+    wait_out_double_click()
     tab.click("Merge into…")
     tab.click(choice(1))
   }

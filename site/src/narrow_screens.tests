@@ -1,6 +1,6 @@
 // Every stage fits from 320 px up, with its figures whole.
 import test_tabs { BrowserTab, css }
-import ./bench { mark, open_file, open_on_device, point_at_cell, titled }
+import ./bench { mark, open_file, open_on_device, pick_file, point_at_cell, titled }
 import ./color
 import ./design { Inks }
 import ./grid
@@ -71,7 +71,6 @@ test "a message that quotes a wide name fits too" {
   expect tab.has_text(css(".toasts"), name) and not tab.overflows_horizontally(css(".toasts"))
 
   tab.click("Studies")
-  tab.add_file(name, "application/json", "smudged".bytes)
-  tab.type(css("input[type=file]"), name)
+  pick_file(tab, name, "smudged")
   expect tab.has_text(css(".alert"), name) and not tab.overflows_horizontally(css("dialog"))
 }

@@ -1,5 +1,5 @@
 import test_tabs { BrowserTab, css, wait }
-import ./bench { blocks, code_on_screen, drawn, four_inks, open_with, stacked_inks }
+import ./bench { blocks, code_on_screen, download, drawn, four_inks, open_with, stacked_inks }
 
 with test_tabs
 
@@ -36,8 +36,7 @@ test "a cell doesn't match the study until it has the last of its inks" {
 test "the download is the picture that's on show" {
   tab = open_press()
   tab.click("After impression 2")
-  tab.click("Download this picture")
-  file = tab.downloads()[0]
+  file = download(tab, "Download this picture")
   expect file.name == "Trial - {code_on_screen(tab)} - impression 2.svg"
   expect file.body.contains("M32 64h16v8h-16z") and not file.body.contains(green_overlap)
 }
@@ -71,11 +70,10 @@ test "a print ends properly if the blocks are regrouped while it's being pulled"
 
 test "the schedule pairs each guide with the picture after it" {
   tab = open_press()
-  tab.click("Download the schedule")
-  schedule = tab.downloads()[0].body.utf8_lossy()
+  file = download(tab, "Download the schedule")
   [intro, first, second, third] =
-    schedule.split_text("<section>").list() else panic("not three steps")
-  expect tab.downloads()[0].name == "Trial - {code_on_screen(tab)} - schedule.html"
+    file.text().split_text("<section>").list() else panic("not three steps")
+  expect file.name == "Trial - {code_on_screen(tab)} - schedule.html"
   expect intro.contains("<b>Plan {code_on_screen(tab)}</b>")
   expect intro.contains("Print 3 blocks") and intro.contains("least 24 mm apart")
   expect first.contains("Block 1: Yellow 100%") and not first.contains("M32 64h16v8h-16z")
@@ -88,8 +86,7 @@ test "the schedule gives each ink's own strength, and the distance that was chos
   tab.type("Strength", "85")
   tab.type("Distance", "4")
   tab.click("Print")
-  tab.click("Download the schedule")
-  schedule = tab.downloads()[0].text()
+  schedule = download(tab, "Download the schedule").text()
   expect schedule.contains("Block 3: Black 85%, Cyan 100%<")
     and schedule.contains("least 32 mm apart")
 }

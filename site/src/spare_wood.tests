@@ -2,8 +2,8 @@
 import json
 import test_tabs { BrowserTab, css, open_tab, role }
 import ./bench {
-  blocks, code_on_screen, download, erase, mark, open_carved_pair, open_with, picture_on_screen,
-  press_for_block, remove_ink,
+  blocks, code_on_screen, download, erase, mark, open_carved_pair, open_with, pick_file,
+  picture_on_screen, press_for_block, remove_ink,
 }
 import ./design { picture_of }
 import ./grid { Area, size_of }
@@ -45,16 +45,16 @@ test "a removed ink's wood is hatched and counted on every guide, and is in no p
   expect hatched_on(tab, "#guide") == spare and hatched_on(tab, ".blocks li:nth-child(4)") == spare
   expect picture_on_screen(tab, ".proof svg")
     == picture_of([inks[2], inks[8]]).map(color => color.hex())
-  single = drawings_in(download(tab, "Download this guide"))[0]
+  single = drawings_in(download(tab, "Download this guide").text())[0]
   expect single.spare() == spare and single.faces().sum(face => size_of(face.area)) == 159
   expect single.captions.has("Cut away all that's hatched: 278 cells of spare wood.")
-  for i, page in pages_in(download(tab, "Download all guides for A4")) {
+  for i, page in pages_in(download(tab, "Download all guides for A4").text()) {
     expect page.drawing.spare() == if i / 4 == 3 { spare } else { dots([]) }
     expect page.drawing.captions.has("Cut away all that's hatched.") == (i / 4 == 3)
   }
 
   tab.click("Print")
-  schedule = download(tab, "Download the schedule")
+  schedule = download(tab, "Download the schedule").text()
   expect schedule.contains("Carving guide, reversed, with 278 cells of spare wood to cut away")
   expect drawings_in(schedule)[6].spare() == spare and drawings_in(schedule)[9].colors() == finished
   expect picture_on_screen(tab, ".work > .washi svg") == finished
@@ -98,8 +98,8 @@ test "one erased cell is spare, second from the guide's right, and holds the dis
   expect greatest_distance(tab) == 3
   tab.click("Carve")
   expect tab.has_text(css(".spare-note"), "hatched: 1 cell of spare wood.")
-  single = drawings_in(download(tab, "Download this guide"))[0]
-  upper_right = pages_in(download(tab, "Download all guides for A4"))[1]
+  single = drawings_in(download(tab, "Download this guide").text())[0]
+  upper_right = pages_in(download(tab, "Download all guides for A4").text())[1]
   expect upper_right.window == (216, 0, 232, 168)
   for guide in [single, upper_right.drawing] {
     expect guide.spare() == dots([(46, 0)])
@@ -111,11 +111,6 @@ test "one erased cell is spare, second from the guide's right, and holds the dis
   expect greatest_distance(tab) == 4 and tab.is_visible("4 cells · 32 mm")
 }
 
-fn open_file(tab: BrowserTab, name: Str, text: Str) {
-  tab.add_file(name, "application/json", text.bytes)
-  tab.type(css("input[type=file]"), name)
-}
-
 test "a file takes it to a fresh browser, unless the file was edited to break a rule" {
   set_time_limit(120s)
   tab = open_tab("/")
@@ -125,7 +120,7 @@ test "a file takes it to a fresh browser, unless the file was edited to break a 
   tab.type("Width", "1")
   erase(tab, 24, 14)
   tab.click("Studies")
-  file = download(tab, "Save as a file")
+  file = download(tab, "Save as a file").text()
 
   // The first row of Iron red that has any of it, which comes before the same row of its wood.
   row = "........................#...#..#................"
@@ -136,11 +131,11 @@ test "a file takes it to a fresh browser, unless the file was edited to break a 
     ("far.json", file.replace(`"distance": 3`, `"distance": 4`)),
     ("astray.json", "{head}#{row[1..]}{tail}"),
   ] {
-    open_file(fresh, name, edited)
+    pick_file(fresh, name, edited)
     expect fresh.has_text(role(:alert), "{name} isn't a study") and blocks(fresh).size == 3
   }
 
-  open_file(fresh, "good.json", file)
+  pick_file(fresh, "good.json", file)
   expect blocks(fresh)[1] == "Block 2 Carved A Iron red Ripple blue Spare wood to cut away"
   expect hatched_on(fresh, ".blocks li:nth-child(2)") == dots([(23, 14)])
 }
@@ -156,7 +151,7 @@ test "a file from before blocks could be marked opens with nothing carved, and w
 
   tab = open_with(bench.four_inks())
   tab.click("Studies")
-  open_file(
+  pick_file(
     tab,
     "old.json",
     `{"title":"Old","distance":3,"order":"lightest_first","inks":[INKS]}`.replace(

@@ -1,5 +1,8 @@
 import test_tabs { BrowserTab, css, open_tab, role }
-import ./bench { blocks, choose, four_inks, listed, open_file, open_with, stacked_inks }
+import ./bench {
+  blocks, choose, choose_order, download, four_inks, listed, open_file, open_with, pick_file,
+  stacked_inks,
+}
 import ./design { Design }
 import ./study_file
 
@@ -7,8 +10,7 @@ with test_tabs
 
 test "a sample replaces the study, and Undo brings that back" {
   tab = open_with(four_inks())
-  tab.click("Studies")
-  tab.click("Carp and lotus")
+  choose(tab, "Carp and lotus")
   expect tab.is_visible("11 inks on 6 blocks")
   tab.click("Undo")
   expect tab.is_visible("4 inks on 3 blocks")
@@ -16,8 +18,7 @@ test "a sample replaces the study, and Undo brings that back" {
 
 test "a blank sheet or a sample opens at 3 cells, lightest first" {
   tab = open_with(four_inks())
-  tab.click("Print")
-  tab.type("Order", "Darkest first")
+  choose_order(tab, "Darkest first")
   tab.type("Distance", "7")
   choose(tab, each("Blank sheet", "Carp and lotus"))
   study = study_file.parse(as_file(tab)) else panic("it can't be read")
@@ -26,8 +27,7 @@ test "a blank sheet or a sample opens at 3 cells, lightest first" {
 
 test "a sample is untouched if only its distance or order changed" {
   tab = open_tab("/")
-  tab.click("Print")
-  tab.type("Order", "Darkest first")
+  choose_order(tab, "Darkest first")
   tab.type("Distance", "7")
   choose(tab, "Blank sheet")
   expect listed(tab).is_empty()
@@ -37,8 +37,7 @@ test "a blank study can be opened from any stage" {
   tab = open_with(four_inks())
   tab.click(each("Carve", "Print", "Slip"))
   tab.click("Block 3")
-  tab.click("Studies")
-  tab.click("Blank sheet")
+  choose(tab, "Blank sheet")
   expect tab.is_visible("The sheet is still blank")
   tab.click("Undo")
   expect tab.count(css(".choices button")) == 3
@@ -49,14 +48,12 @@ test "a saved file opens again, with its title and its distance" {
   tab.type("Distance", "2")
   tab.click("Studies")
   tab.type("Title", "Stripes")
-  tab.click("Save as a file")
-  file = tab.downloads()[0]
+  file = download(tab, "Save as a file")
   expect file.name == "Stripes - study.json"
   tab.click("Blank sheet")
 
   tab.click("Studies")
-  tab.add_file(file.name, "application/json", file.body)
-  tab.type(css("input[type=file]"), file.name)
+  pick_file(tab, file.name, file.text())
   expect blocks(tab) == ["Block 1 Yellow", "Block 2 Black Cyan Gray"]
   tab.click("Studies")
   expect tab.value("Title") == "Stripes"
@@ -65,8 +62,7 @@ test "a saved file opens again, with its title and its distance" {
 test "a file that isn't a study changes nothing" {
   tab = open_with(four_inks())
   tab.click("Studies")
-  tab.add_file("menu.json", "application/json", `{"title": "Lunch"}`.bytes)
-  tab.type(css("input[type=file]"), "menu.json")
+  pick_file(tab, "menu.json", `{"title": "Lunch"}`)
   expect tab.has_text(role(:alert), "menu.json isn't a study")
   tab.click("Close")
   expect tab.is_visible("4 inks on 3 blocks") and tab.is_disabled("Undo")
@@ -75,13 +71,11 @@ test "a file that isn't a study changes nothing" {
 test "looking at a sample in a second tab doesn't lose the first tab's study" {
   tab = open_with(four_inks())
   other = open_tab("/")
-  other.click("Studies")
-  other.click("Carp and lotus")
+  choose(other, "Carp and lotus")
   other.close()
   expect tab.is_visible("11 inks on 6 blocks") and tab.is_disabled("Undo")
 
-  tab.click("Studies")
-  tab.click("Trial")
+  choose(tab, "Trial")
   expect tab.is_visible("4 inks on 3 blocks")
 }
 
@@ -91,9 +85,10 @@ fn open_from_file(tab: BrowserTab, title: Str) {
 
 // All that there is to the open study.
 fn as_file(tab: BrowserTab) -> Text {
-  choose(tab, "Save as a file")
+  tab.click("Studies")
+  file = download(tab, "Save as a file")
   tab.click("Close")
-  (tab.downloads().last() else panic("nothing was downloaded")).text()
+  file.text()
 }
 
 test "a replaced study can be had back whole without Undo, whatever replaced it, and wherever" {
@@ -142,8 +137,7 @@ test "a study whose file gave it a very long title can still be downloaded" {
   tab = open_with(four_inks())
   file = study_file.write(Study(Design { title: "富".repeat(100), inks: four_inks() }))
   tab.click("Studies")
-  tab.add_file("long.json", "application/json", file.bytes)
-  tab.type(css("input[type=file]"), "long.json")
+  pick_file(tab, "long.json", file)
   expect as_file(tab) == file
   expect tab.downloads()[0].name == "{"富".repeat(60)} - study.json"
 }

@@ -1,15 +1,14 @@
 // Does the workshop's job from just what the page shows and downloads, and checks the spec's rules
 // on that. The proofs stop at the values that these are drawn from.
-import test_tabs { BrowserTab, css, wait }
-import ./bench { code_on_screen, open_with, picture_on_screen, stacked_inks }
+import test_tabs { BrowserTab, css }
+import ./bench {
+  choose_order, code_on_screen, download, open_with, picture_on_screen, stacked_inks,
+}
 import ./design { Ink, Inks, picture_of }
-import ./grid { Area }
 import ./samples
 import ./sketches { box }
 import ./spacing { leaves_room, narrowest_gap }
-import ./tracing {
-  Drawing, Traced, cells_inside, drawings_in, expect_reversed_marks, pages_in, trace_face,
-}
+import ./tracing { Traced, cells_inside, drawings_in, expect_reversed_marks, pages_in, trace_face }
 
 with test_tabs
 
@@ -24,17 +23,9 @@ fn each_job() -> (Inks, Int, Text) {
 
 fn open_job(inks: Inks, distance: Int, order: Str) -> BrowserTab {
   tab = open_with(inks)
-  tab.click("Print")
-  tab.type("Order", order)
+  choose_order(tab, order)
   tab.type("Distance", "{distance}")
   tab
-}
-
-fn download(tab: BrowserTab, button: Str) -> List<Drawing> {
-  wait(1s)  // Chromium drops any download after the tenth in one second.
-  earlier = tab.downloads().size
-  tab.click(button)
-  drawings_in(tab.downloads()[earlier].text())
 }
 
 // The faces of each block, carved from its downloaded guide.
@@ -42,7 +33,7 @@ fn carve_blocks(tab: BrowserTab) -> List<List<Traced>> {
   tab.click("Carve")
   List.filled_by(tab.count(css(".blocks li")), block => {
     tab.click("Block {block + 1}")
-    download(tab, "Download this guide")[0].faces()
+    drawings_in(download(tab, "Download this guide").text())[0].faces()
   })
 }
 
@@ -105,7 +96,7 @@ test "the guides on the screen and in the schedule are those that are downloaded
   set_time_limit(120s)
   (inks, distance, order) = each_job()
   tab = open_job(inks, distance, order)
-  schedule = download(tab, "Download the schedule")
+  schedule = drawings_in(download(tab, "Download the schedule").text())
   blocks = carve_blocks(tab)
   expect schedule.size == 2 * blocks.size
   for i, faces in blocks {
@@ -125,8 +116,7 @@ test "so are those in the file for A4, which has the code that the panel shows" 
   (inks, distance, order) = each_job()
   tab = open_job(inks, distance, order)
   blocks = carve_blocks(tab)
-  tab.click("Download all guides for A4")
-  file = tab.downloads()[blocks.size]
+  file = download(tab, "Download all guides for A4")
   code = code_on_screen(tab)
   expect file.name == "Trial - {code} - guides for A4.html"
   pages = pages_in(file.text())
@@ -140,7 +130,7 @@ test "every picture after an impression is what the blocks so far would print" {
   set_time_limit(120s)
   (inks, distance, order) = each_job()
   tab = open_job(inks, distance, order)
-  schedule = download(tab, "Download the schedule")
+  schedule = drawings_in(download(tab, "Download the schedule").text())
   blocks = carve_blocks(tab)
   tab.click("Print")
   for count in 1..=blocks.size {
@@ -148,7 +138,7 @@ test "every picture after an impression is what the blocks so far would print" {
     tab.click("After impression {count}")
     expect picture_on_screen(tab, ".work > .washi svg") == pulled
     expect picture_on_screen(tab, ".strip button:nth-child({count}) svg") == pulled
-    expect download(tab, "Download this picture")[0].colors() == pulled
+    expect drawings_in(download(tab, "Download this picture").text())[0].colors() == pulled
     expect schedule[2 * count - 1].colors() == pulled
   }
 
