@@ -15,6 +15,7 @@ import time
 
 sys.path.insert(0, str(pathlib.Path(__file__).parent.parent / "test"))
 from chromium import Browser, serve_site
+from sketches import box, saved_ink, saved_wood
 
 DEVICES = [(1280, 800, False), (500, 700, False), (360, 640, True), (820, 1180, True)]
 
@@ -52,21 +53,12 @@ STATE = """[
 ]"""
 
 
-def rows(left, top, width, height):
-    covers = lambda column, row: left <= column < left + width and top <= row < top + height
-    return ["".join("#" if covers(column, row) else "." for column in range(48)) for row in range(32)]
-
-
 def open_study(browser, address):
     """Seven inks. The sixth has a carved block to itself, with spare wood."""
     browser.visit(address + "seal.svg")
     browser.call("Storage.clearDataForOrigin", origin=address[:-1], storageTypes="all")
-    inks = [
-        {"name": f"Ink {i + 1}", "pigment": "#e08060", "strength": 20 + i * 10}
-        | {"rows": rows(i * 6, 4, 5, 9)}
-        for i in range(7)
-    ]
-    browser.store(inks, carved=[{"block": "A", "ink": 5, "rows": rows(30, 4, 5, 12)}])
+    inks = [saved_ink(f"Ink {i + 1}", box(i * 6, 4, 5, 9), "#e08060", 20 + i * 10) for i in range(7)]
+    browser.store(inks, carved=[saved_wood("A", 5, box(30, 4, 5, 12))])
     browser.visit(address)
 
 

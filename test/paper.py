@@ -11,6 +11,7 @@ import tempfile
 
 from chromium import Browser, serve_site
 from pdf import box_of, overlap, read_pages
+from sketches import saved_ink, saved_wood
 
 PAPERS = {"A4": (210, 297), "US Letter": (215.9, 279.4)}
 QUARTERS = ["Upper left", "Upper right", "Lower left", "Lower right"]
@@ -23,23 +24,9 @@ def is_near(one, other):
     return math.dist(one, other) < 0.05
 
 
-def rows_of(area):
-    return ["".join(".#"[(x, y) in area] for x in range(48)) for y in range(32)]
-
-
 def open_study(browser, address, title, areas, carved=()):
-    """Each area is a set of columns and rows, counted from 0."""
-    inks = [
-        {
-            "name": "W" * 24,
-            "pigment": "#808080",
-            "strength": 100,
-            "rows": rows_of(area),
-        }
-        for area in areas
-    ]
     browser.visit(address)
-    browser.store(inks, title, carved)
+    browser.store([saved_ink("W" * 24, area) for area in areas], title, carved)
     browser.visit(address)
 
 
@@ -148,8 +135,7 @@ def guide_of(cells, spare=()):
 def check_spare_wood(browser, address):
     """The spare cells are in a corner, and in the overlap of all four pages."""
     title, kept, spare = "W" * 60, {(0, 0)}, {(1, 0), (23, 15)}
-    wood = {"block": "A", "ink": 0, "rows": rows_of(kept | spare)}
-    open_study(browser, address, title, [kept], [wood])
+    open_study(browser, address, title, [kept], [saved_wood("A", 0, kept | spare)])
     for printed in print_guides(browser, title, 1, " · Carved A", ["Cut away all that's hatched."]):
         assert printed == [guide_of(kept, spare)], "the spare wood doesn't join up"
 

@@ -13,6 +13,7 @@ import tempfile
 import zlib
 
 from chromium import Browser, serve_site
+from sketches import box, saved_ink, saved_wood
 
 BOARD, SHEET = (0, 0, 448, 320), (16, 16, 416, 288)
 CELLS = [(column, row) for row in range(32) for column in range(48)]
@@ -31,17 +32,11 @@ def is_painted(ink, column, row):
 
 
 def saved_inks():
-    inks = [
-        {
-            "name": "Ink",
-            "pigment": "#" + bytes(ink[0]).hex(),
-            "strength": 100,
-            "rows": ["".join(".#"[is_painted(ink, x, y)] for x in range(48)) for y in range(32)],
-        }
-        for ink in INKS
+    names = ["Ink", "Ink", "<b>Soot &\vglue"]
+    return [
+        saved_ink(name, set(itertools.product(columns, rows)), "#" + bytes(pigment).hex())
+        for name, (pigment, columns, rows) in zip(names, INKS, strict=True)
     ]
-    inks[-1]["name"] = "<b>Soot &\vglue"
-    return inks
 
 
 def color_of(inks, column, row, bare):
@@ -143,8 +138,8 @@ def check_downloads(browser):
 def open_at_full_size(browser, file):
     browser.visit(file)
     assert not browser.run("!!document.querySelector('parsererror')"), f"{file} isn't valid XML"
-    box = browser.box("svg")
-    mm = [round(box[side] * 25.4 / 96, 1) for side in ["width", "height"]]
+    size = browser.box("svg")
+    mm = [round(size[side] * 25.4 / 96, 1) for side in ["width", "height"]]
     assert mm == [448, 320], f"{file} measures {mm} mm"
     expect_full_size_pdf(browser)
 
@@ -173,14 +168,10 @@ def expect_full_size_pdf(browser):
 
 def check_caption(browser, address, names, title, is_carved=False):
     """Downloads the guide of a block that all these inks share, and looks for their names."""
-    rows = [["." * 4 * i + "#" + "." * (47 - 4 * i)] + ["." * 48] * 31 for i in range(len(names))]
-    inks = [
-        {"name": name, "pigment": "#808080", "strength": 100, "rows": cells}
-        for name, cells in zip(names, rows)
-    ]
-    wood = [cells[:1] + cells[:1] + cells[2:] for cells in rows] if is_carved else []
+    inks = [saved_ink(name, box(4 * i, 0, 1, 1)) for i, name in enumerate(names)]
+    wood = [saved_wood("L", i, box(4 * i, 0, 1, 2)) for i in range(len(names))]
     browser.visit(address)
-    browser.store(inks, title, [{"block": "L", "ink": i, "rows": w} for i, w in enumerate(wood)])
+    browser.store(inks, title, wood if is_carved else [])
     browser.visit(address)
     browser.click("Carve")
     heading = f"Block 1 of 1{' · Carved L' * is_carved} · Plan {browser.plan_code()}"
@@ -211,12 +202,9 @@ def expect_hatch(browser, selector):
 
 
 def check_spare_wood(browser, address):
-    def rows(width):
-        return ["#" * width + "." * (48 - width)] * 12 + ["." * 48] * 20
-
     browser.visit(address)
-    ink = {"name": "Gray", "pigment": "#808080", "strength": 100, "rows": rows(4)}
-    browser.store([ink], carved=[{"block": "A", "ink": 0, "rows": rows(8)}])
+    ink, wood = saved_ink("Gray", box(0, 0, 4, 12)), saved_wood("A", 0, box(0, 0, 8, 12))
+    browser.store([ink], carved=[wood])
     browser.visit(address)
     browser.click("Carve")
     expect_hatch(browser, "#guide")
