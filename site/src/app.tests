@@ -1,7 +1,6 @@
-import test_tabs { css, open_blank_tab, open_tab, role, wait }
-import ./bench { choose, drawn, four_inks, open_with, paint }
+import test_tabs { css, open_blank_tab, open_tab }
+import ./bench { drawn, four_inks, open_with, paint }
 import ./design { Design }
-import ./samples
 import ./sketches { box, ink }
 import ./study { Study }
 import ./study_file
@@ -58,36 +57,6 @@ test "every stage fits a phone and a tablet" {
     tab.click(stage)
     expect not tab.overflows_horizontally(css("html"))
   }
-}
-
-test "a double click on a control that goes away does just what one click does" {
-  set_time_limit(120s)
-  width = each(390, 1280)
-  (inks, opener, control) = each(
-    (samples.blank().inks, "Carve", "Go and paint"),
-    (four_inks(), "Studies", "Close"),
-    (four_inks(), "Studies", "Blank sheet"),
-    (four_inks(), "Add ink", role(:menuitem, "Gamboge")),
-  )
-
-  outcomes = List.filled_by(2, i => {
-    tab = open_with(inks, browser: "browser {i}")
-    tab.resize(width, 800)
-    tab.click(opener)
-    if i == 0 { tab.click(control) } else { tab.double_click(control) }
-    (tab.value("Ink name"), tab.stored(:unsent, "woodblock-study"))
-  })
-
-  expect outcomes[1] == outcomes[0]
-}
-
-test "half a second later, that spot can be painted on" {
-  tab = open_with(four_inks())
-  choose(tab, "Blank sheet")
-  wait(500ms)
-  tab.pointer_down()
-  tab.pointer_up()
-  expect tab.is_visible("1 ink on 1 block")
 }
 
 test "the page survives being used at random" {

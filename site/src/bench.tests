@@ -35,6 +35,10 @@ pub fn red_and_blue() -> Inks {
   [ink("Red", "#ff0000", dots([(0, 0), (1, 0)])), ink("Blue", "#0000ff", dots([(5, 0)]))]
 }
 
+pub fn twelve_on_one_cell(name: Str) -> Inks {
+  List.filled_by(12, i => ink(name, "#ff00{(i * 16).hex(2)}", box(0, 0, 1, 1)))
+}
+
 pub fn open_with(inks: Inks, browser: Str = "tab") -> BrowserTab {
   tab = open_blank_tab(browser: browser)
   visit_with(tab, inks)
@@ -158,6 +162,9 @@ pub fn remove_ink(tab: BrowserTab, name: Str) {
   tab.click("Remove this ink")
 }
 
+// The choice in this place in the open menu, counting from 1.
+pub fn choice(number: Int) -> Text { css("[role=menuitem]:nth-of-type({number})") }
+
 pub fn merge(tab: BrowserTab, given_up: Str, chosen: Str) {
   tab.click("Paint with {given_up}")
   tab.click("Merge into…")
@@ -198,3 +205,4 @@ pub fn download(tab: BrowserTab, button: Str) -> TestFile {
   tab.click(button)
   tab.downloads()[earlier]
 }
+

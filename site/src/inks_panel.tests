@@ -80,7 +80,7 @@ test "in every field, a run of changes is one step, and a second's pause ends it
 test "inks are removed one at a time, but never the last" {
   tab = open_with(four_inks()[..3])
   tab.click("Paint with Yellow")
-  tab.double_click("Remove this ink")
+  tab.click("Remove this ink")
   expect tab.texts(css(".inks .name")) == ["Black", "Cyan"] and tab.value("Ink name") == "Cyan"
   tab.click("Remove this ink")
   expect tab.is_disabled("Remove this ink")

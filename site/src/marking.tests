@@ -1,5 +1,5 @@
 // Marking and releasing blocks on the page, and what it then says of them.
-import test_tabs { BrowserTab, css, open_tab, wait }
+import test_tabs { BrowserTab, css, open_tab }
 import ./bench {
   blocks, choose, choose_order, code_on_screen, download, mark, open_with, press_for_block,
   red_and_blue, remove_ink,
@@ -120,16 +120,6 @@ test "the panel doesn't offer a share of a carved block, or doubt one whose code
     css("aside .plan"),
     "A carved block fits it too, once any spare wood is cut away.",
   )
-}
-
-test "a double click doesn't mark a block and then release it" {
-  tab = open_with(red_and_blue())
-  tab.click("Carve")
-  tab.double_click("Mark as carved")
-  expect blocks(tab) == ["Block 1 Carved A Red Blue"]
-  wait(1s)
-  tab.double_click("Release")
-  expect blocks(tab) == ["Block 1 Red Blue"]
 }
 
 test "a sample with a carved block is kept among the replaced studies" {

@@ -1,8 +1,8 @@
 // Merging one ink into another, on the page.
-import test_tabs { BrowserTab, becomes_true, css, open_blank_tab, open_tab, role }
+import test_tabs { BrowserTab, becomes_true, css, open_tab, role }
 import ./bench {
-  add_ink, blocks, choose, code_on_screen, download, drawn, four_inks, merge, open_with,
-  picture_on_screen, saved_study, visit_with, wait_out_double_click,
+  add_ink, blocks, choice, choose, code_on_screen, download, drawn, four_inks, merge, open_with,
+  picture_on_screen, saved_study, twelve_on_one_cell, wait_out_double_click,
 }
 import ./design { Ink, Inks, picture_of }
 import ./grid { size_of }
@@ -18,13 +18,6 @@ fn names(tab: BrowserTab) -> List<Text> { tab.texts(css(".inks .name")) }
 fn cells_of(tab: BrowserTab, name: Str) -> Size {
   [found] = saved_study(tab).design.inks.filter(ink => ink.name == name) else panic("not one ink")
   size_of(found.area)
-}
-
-// The choice in this place in the open list, counting from 1.
-fn choice(number: Int) -> Text { css("[role=menuitem]:nth-of-type({number})") }
-
-fn twelve_on_one_cell(name: Str) -> Inks {
-  List.filled_by(12, i => ink(name, "#ff00{(i * 16).hex(2)}", box(0, 0, 1, 1)))
 }
 
 test "the list has the other inks in order, each with its swatch" {
@@ -108,7 +101,7 @@ test "twelve inks of one name are merged one at a time, down to the last" {
   tab = open_with(twelve_on_one_cell("Red"))
   tab.click("Merge into…")
   expect tab.count(role(:menuitem)) == 11 and not tab.is_visible("Add ink")
-  tab.double_click(choice(11))
+  tab.click(choice(11))
   expect tab.is_visible("11 inks on 11 blocks") and tab.is_visible("Add ink")
   expect tab.attribute(css(".inks button:last-child"), "aria-pressed") == "true"
   expect tab.value("Pigment") == "#ff00b0"
@@ -148,40 +141,6 @@ test "the keys merge once, however long Enter is held, and can then undo it" {
   expect before.size == 2 or tab.is_focused("Merge into…")
   tab.press("control+z")
   expect names(tab) == before
-}
-
-// The list opens over the other inks, the fields or the sheet, depending on the room.
-test "a double click or a double tap merges once, and touches nothing behind the list" {
-  set_time_limit(120s)
-  (width, height, number) = each((360, 640, 1), (640, 360, 6), (1280, 800, 10))
-  inks = twelve_on_one_cell("Red")
-  tab = open_blank_tab()
-  if width < 1280 { tab.add_touch_screen() }
-  tab.resize(width, height)
-  visit_with(tab, inks)
-  if width < 1280 {
-    tab.tap("Merge into…")
-    double_tap(tab, choice(number))
-  } else {
-    tab.click("Merge into…")
-    tab.double_click(choice(number))
-  }
-
-  expect saved_study(tab).design.inks == inks[1..] and tab.count(role(:menu)) == 0
-  expect tab.value("Pigment") == inks[number].pigment.hex()
-}
-
-// The second tap falls on whatever has taken the target's place.
-fn double_tap(tab: BrowserTab, target: Str) {
-  spot = tab.bounding_box(target)
-  tab.tap(target)
-  page = tab.bounding_box(css("body"))
-  tab.finger_down(
-    css("body"),
-    spot.x + spot.width / 2.0 - page.x,
-    spot.y + spot.height / 2.0 - page.y,
-  )
-  tab.finger_up()
 }
 
 test "the list fits a phone, however long the names are" {

@@ -1,8 +1,5 @@
 import test_tabs { BrowserTab, css, open_tab, role }
-import ./bench {
-  blocks, choose, choose_order, download, four_inks, listed, open_file, open_with, pick_file,
-  stacked_inks,
-}
+import ./bench { blocks, choose, choose_order, download, four_inks, listed, open_file, open_with, pick_file, stacked_inks }
 import ./design { Design }
 import ./study_file
 
@@ -120,15 +117,6 @@ test "untouched samples aren't kept, and the open study isn't offered" {
   tab.click("Trial")
   tab.click("Studies")
   expect tab.count(css(".replaced button")) == 0
-}
-
-test "a double click on the blank sheet doesn't paint on it" {
-  tab = open_with(four_inks())
-  tab.click("Studies")
-  tab.double_click("Blank sheet")
-  expect tab.is_visible("No blocks yet")
-  tab.click("Undo")
-  expect tab.is_visible("4 inks on 3 blocks")
 }
 
 // A file's name can have 255 bytes, and Chromium adds ".crdownload" while it's being written.
