@@ -206,3 +206,10 @@ pub fn download(tab: BrowserTab, button: Str) -> TestFile {
   tab.downloads()[earlier]
 }
 
+// All that there is to the open study, as "Save as a file" gives it.
+pub fn as_file(tab: BrowserTab) -> Text {
+  tab.click("Studies")
+  file = download(tab, "Save as a file")
+  tab.click("Close")
+  file.text()
+}

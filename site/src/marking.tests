@@ -1,8 +1,8 @@
 // Marking and releasing blocks on the page, and what it then says of them.
 import test_tabs { BrowserTab, css, open_tab }
 import ./bench {
-  blocks, choose, choose_order, code_on_screen, download, mark, open_with, press_for_block,
-  red_and_blue, remove_ink,
+  blocks, choose_order, code_on_screen, download, mark, open_with, press_for_block, red_and_blue,
+  remove_ink,
 }
 import ./sketches { dots, ink }
 import ./tracing { drawings_in, pages_in }
@@ -120,18 +120,6 @@ test "the panel doesn't offer a share of a carved block, or doubt one whose code
     css("aside .plan"),
     "A carved block fits it too, once any spare wood is cut away.",
   )
-}
-
-test "a sample with a carved block is kept among the replaced studies" {
-  set_time_limit(120s)
-  tab = open_tab("/")
-  mark(tab, 2)
-  choose(tab, "Blank sheet")
-  tab.reload()
-  tab.click("Studies")
-  expect tab.texts(css(".replaced button")) == ["Fuji at dawn"]
-  tab.click(css(".replaced button"))
-  expect blocks(tab)[1] == "Block 2 Carved A Iron red Ripple blue"
 }
 
 test "two tabs mark blocks in turn, and neither takes the other's letter" {

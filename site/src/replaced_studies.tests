@@ -1,8 +1,15 @@
-// Going back to a replaced study, from the list or by Undo and Redo.
+// The list under "Replaced earlier": what goes in it, and going back to a study, from the list or
+// by Undo and Redo. full_storage.tests has what happens when there's no room for it.
 import json
 import random
 import test_tabs { BrowserTab, css, open_tab, wait }
-import ./bench { choose, listed, open_file, saved_study, titled }
+import ./bench {
+  as_file, blocks, choose, choose_order, four_inks, listed, mark, open_file, open_with, saved_study,
+  stacked_inks, titled,
+}
+import ./design { Design }
+import ./samples
+import ./study { Study }
 import ./study_file { SavedStudy, to_saved }
 
 with test_tabs
@@ -20,6 +27,72 @@ fn expect_open(tab: BrowserTab, title: Str, strength: Int = 100) {
 // From the first number down to the last.
 fn series(first: Int, last: Int) -> List<Text> {
   List.filled_by(first - last + 1, i => "S{first - i}")
+}
+
+test "untouched samples aren't kept, and the open study isn't offered" {
+  tab = open_with(four_inks())
+  for label in ["Blank sheet", "Carp and lotus", "Fuji at dawn"] { choose(tab, label) }
+  tab.click("Studies")
+  expect tab.texts(css(".replaced button")) == ["Trial"]
+  tab.click("Trial")
+  tab.click("Studies")
+  expect tab.count(css(".replaced button")) == 0
+}
+
+test "a sample is untouched if only its distance or order changed" {
+  tab = open_tab("/")
+  choose_order(tab, "Darkest first")
+  tab.type("Distance", "7")
+  choose(tab, "Blank sheet")
+  expect listed(tab).is_empty()
+}
+
+test "a sample with a carved block is kept among the replaced studies" {
+  set_time_limit(120s)
+  tab = open_tab("/")
+  mark(tab, 2)
+  choose(tab, "Blank sheet")
+  tab.reload()
+  tab.click("Studies")
+  expect tab.texts(css(".replaced button")) == ["Fuji at dawn"]
+  tab.click(css(".replaced button"))
+  expect blocks(tab)[1] == "Block 2 Carved A Iron red Ripple blue"
+}
+
+test "looking at a sample in a second tab doesn't lose the first tab's study" {
+  tab = open_with(four_inks())
+  other = open_tab("/")
+  choose(other, "Carp and lotus")
+  other.close()
+  expect tab.is_visible("11 inks on 6 blocks") and tab.is_disabled("Undo")
+
+  choose(tab, "Trial")
+  expect tab.is_visible("4 inks on 3 blocks")
+}
+
+fn open_from_file(tab: BrowserTab, title: Str) {
+  open_file(tab, Study(Design { title, inks: stacked_inks() }))
+}
+
+test "a replaced study can be had back whole without Undo, whatever replaced it, and wherever" {
+  set_time_limit(120s)
+  tab = open_with(four_inks())
+  open_from_file(tab, "Mine")
+  tab.type("Distance", "7")
+  mine = as_file(tab)
+
+  replacer = if each(false, true) { open_tab("/") } else { tab }
+  match each(0..4) {
+    0 => choose(replacer, "Blank sheet")
+    1 => choose(replacer, "Trial")
+    2 => open_from_file(replacer, "Theirs")
+    else => for sample in samples.all() { choose(replacer, sample.title) }
+  }
+
+  tab.reload()
+  expect as_file(tab) != mine
+  choose(tab, "Mine")
+  expect as_file(tab) == mine
 }
 
 test "switching between two studies leaves no old copies, and pushes no other out" {
