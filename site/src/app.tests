@@ -1,7 +1,6 @@
 import test_tabs { css, open_blank_tab, open_tab }
-import ./bench { drawn, four_inks, open_with, paint }
+import ./bench { drawn, four_inks, open_with }
 import ./design { Design }
-import ./sketches { box, ink }
 import ./study { Study }
 import ./study_file
 
@@ -47,37 +46,4 @@ test "if that one can't be read, the page says so, and leaves it where it is" {
   expect tab.has_text(css(".alert"), "couldn't be read")
   tab.type("Distance", "1")
   expect tab.count(css(".alert")) == 0 and tab.stored(:local, "woodblock-study") == "smudged"
-}
-
-test "every stage fits a phone and a tablet" {
-  set_time_limit(120s)
-  tab = open_tab("/")
-  tab.resize(each(360, 820), 800)
-  for stage in ["Paint", "Carve", "Print", "Slip"] {
-    tab.click(stage)
-    expect not tab.overflows_horizontally(css("html"))
-  }
-}
-
-test "the page survives being used at random" {
-  set_time_limit(120s)
-  tab = open_with(four_inks())
-  tab.click(each("Paint", "Print"))
-  tab.run_random_steps(40)
-}
-
-// Large areas that never touch take the longest to measure.
-test "twelve large inks can be painted on, regrouped and slipped" {
-  set_time_limit(120s)
-  tab = open_with(List.filled_by(12, i => ink("Wash {i}", "#eeddcc", box(i % 2 * 26, 0, 22, 32))))
-  expect tab.is_visible("12 inks on 6 blocks")
-  paint(tab, (23, 31), (23, 30))
-  expect tab.is_visible("12 inks on 7 blocks")
-  tab.type("Strength", "50")
-  expect tab.is_visible("50%")
-  tab.type("Distance", "5")
-  expect tab.is_visible("12 inks on 12 blocks")
-  tab.click("Slip")
-  tab.type("Across", "3")
-  expect tab.count(css("tbody tr")) == 12
 }

@@ -4,7 +4,7 @@ import ./bench {
   add_ink, blocks, choice, choose, code_on_screen, download, drawn, four_inks, merge, open_with,
   picture_on_screen, saved_study, twelve_on_one_cell, wait_out_double_click,
 }
-import ./design { Ink, Inks, picture_of }
+import ./design { Ink, picture_of }
 import ./grid { size_of }
 import ./samples
 import ./sketches { box, ink }
@@ -141,28 +141,6 @@ test "the keys merge once, however long Enter is held, and can then undo it" {
   expect before.size == 2 or tab.is_focused("Merge into…")
   tab.press("control+z")
   expect names(tab) == before
-}
-
-test "the list fits a phone, however long the names are" {
-  set_time_limit(120s)
-  (width, height, letters) = each((320, 568, 24), (640, 360, 200))
-  tab = open_with(twelve_on_one_cell("W".repeat(letters)))
-  tab.resize(width, height)
-  tab.click("Merge into…")
-  list = tab.bounding_box(role(:menu))
-  expect 0.0 <= list.x and list.x + list.width <= F64(width)
-  expect 0.0 <= list.y and list.y + list.height <= F64(height)
-  expect not tab.overflows_horizontally(css("[role=menu], [aria-label=Inks]"))
-  tab.click(choice(11))
-  expect tab.value("Pigment") == "#ff00b0"
-}
-
-test "the page fits a phone while the list is open" {
-  set_time_limit(120s)
-  tab = open_tab("/")
-  tab.resize(360, 640)
-  tab.click("Merge into…")
-  expect tab.count(role(:menuitem)) == 9 and not tab.overflows_horizontally(css("html"))
 }
 
 test "a list that's open follows a merge in another tab" {

@@ -1,6 +1,9 @@
 // Every stage fits from 320 px up, with its figures whole.
-import test_tabs { BrowserTab, css }
-import ./bench { mark, open_file, open_on_device, pick_file, point_at_cell, titled }
+import test_tabs { BrowserTab, css, open_tab, role }
+import ./bench {
+  choice, erase, mark, open_carved_pair, open_file, open_on_device, open_with, pick_file,
+  point_at_cell, titled, twelve_on_one_cell,
+}
 import ./color
 import ./design { Inks }
 import ./grid
@@ -11,6 +14,16 @@ with test_tabs
 
 fn wide_names(count: Size) -> Inks {
   List.filled_by(count, i => ink("W".repeat(24), "#ffc0b0", box(i * 9, 0, 5, 30)))
+}
+
+test "every stage fits a phone and a tablet" {
+  set_time_limit(120s)
+  tab = open_tab("/")
+  tab.resize(each(360, 820), 800)
+  for stage in ["Paint", "Carve", "Print", "Slip"] {
+    tab.click(stage)
+    expect not tab.overflows_horizontally(css("html"))
+  }
 }
 
 test "no stage scrolls sideways at 320 px, in Fuji or with the widest names" {
@@ -63,6 +76,17 @@ test "every stage fits at any width, with wide names, large figures and a carved
   }
 }
 
+test "with spare wood, every stage fits a phone" {
+  set_time_limit(120s)
+  tab = open_carved_pair()
+  erase(tab, 1, 0)
+  tab.resize(360, 800)
+  for stage in ["Paint", "Print", "Slip", "Carve"] {
+    tab.click(stage)
+    expect not tab.overflows_horizontally(css("html"))
+  }
+}
+
 test "a message that quotes a wide name fits too" {
   set_time_limit(120s)
   tab = open_on_device(wide_names(1), 320, 800, has_touch: false)
@@ -73,4 +97,26 @@ test "a message that quotes a wide name fits too" {
   tab.click("Studies")
   pick_file(tab, name, "smudged")
   expect tab.has_text(css(".alert"), name) and not tab.overflows_horizontally(css("dialog"))
+}
+
+test "the menu for merging fits a phone, however long the names are" {
+  set_time_limit(120s)
+  (width, height, letters) = each((320, 568, 24), (640, 360, 200))
+  tab = open_with(twelve_on_one_cell("W".repeat(letters)))
+  tab.resize(width, height)
+  tab.click("Merge into…")
+  list = tab.bounding_box(role(:menu))
+  expect 0.0 <= list.x and list.x + list.width <= F64(width)
+  expect 0.0 <= list.y and list.y + list.height <= F64(height)
+  expect not tab.overflows_horizontally(css("[role=menu], [aria-label=Inks]"))
+  tab.click(choice(11))
+  expect tab.value("Pigment") == "#ff00b0"
+}
+
+test "the page fits a phone while that menu is open" {
+  set_time_limit(120s)
+  tab = open_tab("/")
+  tab.resize(360, 640)
+  tab.click("Merge into…")
+  expect tab.count(role(:menuitem)) == 9 and not tab.overflows_horizontally(css("html"))
 }

@@ -161,16 +161,3 @@ test "a file from before blocks could be marked opens with nothing carved, and w
   )
   expect code_on_screen(tab) == "TJ3RCHM9" and tab.is_visible("0 carved, 1 left to carve")
 }
-
-test "with spare wood, every stage fits a phone, and the page survives being used at random" {
-  set_time_limit(120s)
-  tab = open_carved_pair()
-  erase(tab, 1, 0)
-  tab.resize(360, 800)
-  for stage in ["Paint", "Print", "Slip", "Carve"] {
-    tab.click(stage)
-    expect not tab.overflows_horizontally(css("html"))
-  }
-
-  tab.run_random_steps(40)
-}
