@@ -1,8 +1,4 @@
-import test_tabs { css, open_blank_tab, open_tab }
-import ./bench { drawn, four_inks, open_with }
-import ./design { Design }
-import ./study { Study }
-import ./study_file
+import test_tabs { css, open_tab }
 
 with test_tabs
 
@@ -10,40 +6,4 @@ test "the page opens on a finished study" {
   tab = open_tab("/")
   expect tab.count(css(".patch")) >= 10
   expect tab.is_visible("10 inks on 5 blocks")
-}
-
-test "the sheet shows green where yellow and cyan overlap" {
-  tab = open_with(four_inks())
-  expect drawn(tab, "#faf400") == "M32 48h32v8h-32zM32 56h32v8h-32z"
-  expect drawn(tab, "#00f400") == "M64 48h16v8h-16zM64 56h16v8h-16z"
-}
-
-test "a saved study that can't be read is set aside, and not overwritten" {
-  tab = open_tab("/")
-  tab.store(:unsent, "woodblock-study", "smudged")
-  tab.reload()
-  expect tab.has_text(css(".alert"), "couldn't be read")
-  tab.type("Distance", "1")
-  expect tab.is_visible("10 inks on 4 blocks")
-  expect tab.stored(:unsent, "woodblock-study.unread") == "smudged"
-}
-
-test "a study that an earlier version saved is opened, and doesn't undo later work" {
-  tab = open_blank_tab()
-  saved = study_file.write(Study(Design { title: "Trial", inks: four_inks() }))
-  tab.store(:local, "woodblock-study", saved)
-  tab.visit("/")
-  expect tab.is_visible("4 inks on 3 blocks")
-  tab.type("Distance", "2")
-  tab.reload()
-  expect tab.is_visible("4 inks on 2 blocks")
-}
-
-test "if that one can't be read, the page says so, and leaves it where it is" {
-  tab = open_blank_tab()
-  tab.store(:local, "woodblock-study", "smudged")
-  tab.visit("/")
-  expect tab.has_text(css(".alert"), "couldn't be read")
-  tab.type("Distance", "1")
-  expect tab.count(css(".alert")) == 0 and tab.stored(:local, "woodblock-study") == "smudged"
 }

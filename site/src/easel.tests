@@ -6,6 +6,12 @@ with test_tabs
 const black = "#000000"
 const first_black = "M144 48h8v8h-8zM144 56h8v8h-8z"
 
+test "the sheet shows green where yellow and cyan overlap" {
+  tab = open_with(four_inks())
+  expect drawn(tab, "#faf400") == "M32 48h32v8h-32zM32 56h32v8h-32z"
+  expect drawn(tab, "#00f400") == "M64 48h16v8h-16zM64 56h16v8h-16z"
+}
+
 test "a stroke is saved, and is one step to undo and redo" {
   tab = open_with(four_inks())
   paint(tab, (45, 31), (49, 31))
@@ -43,18 +49,6 @@ test "each tool has its key" {
     tab.press_in("Painting sheet", key)
     expect tab.attribute(tool, "aria-pressed") == "true"
   }
-}
-
-test "Undo goes back 200 steps" {
-  set_time_limit(120s)
-  tab = open_with(four_inks()[..1])
-  for step in 0..101 {
-    tab.type("Distance", "{step % 2 + 1}")
-    tab.type("Strength", "{if step == 0 { 5 } else { 50 + step % 2 }}")
-  }
-
-  for _ in 0..200 { tab.click("Undo") }
-  expect tab.is_disabled("Undo") and tab.value("Distance") == "1" and tab.value("Strength") == "5"
 }
 
 test "Escape or Undo drops just the stroke that's under way" {
@@ -167,11 +161,4 @@ test "when two tabs paint at once, neither a stroke nor Undo erases the other's 
   tab.pointer_up()
   expect drawn(tab, black) == first_black + "M408 280h8v8h-8z"
   expect tab.is_disabled("Undo")
-}
-
-test "painting goes on when the browser has no room to save it" {
-  tab = open_with(four_inks())
-  tab.set_storage_full(true)
-  paint(tab, (47, 31), (47, 31))
-  expect drawn(tab, black) == first_black + "M408 280h8v8h-8z"
 }

@@ -1,6 +1,8 @@
-// Opening a study when the browser has little or no room to store anything.
+// Opening a study, or painting, when the browser has little or no room to store anything.
 import test_tabs { BrowserTab, css, open_blank_tab, open_tab, role }
-import ./bench { choose, four_inks, listed, open_file, open_with, saved_study, titled }
+import ./bench {
+  choose, drawn, four_inks, listed, open_file, open_with, paint, saved_study, titled,
+}
 import ./design { Design }
 import ./samples
 import ./study { Study }
@@ -97,4 +99,11 @@ test "where the browser stores nothing at all, studies still open and trade plac
   expect listed(tab) == ["B", "Keep"]
   choose(tab, "B")
   expect tab.value("Strength") == "50" and listed(tab) == ["A", "Keep"]
+}
+
+test "painting goes on when the browser has no room to save it" {
+  tab = open_with(four_inks())
+  tab.set_storage_full(true)
+  paint(tab, (47, 31), (47, 31))
+  expect drawn(tab, "#000000") == "M144 48h8v8h-8zM144 56h8v8h-8zM408 280h8v8h-8z"
 }

@@ -1,5 +1,4 @@
 // Spare wood, from the erasing that makes it to the cuts that clear it.
-import json
 import test_tabs { BrowserTab, css, open_tab, role }
 import ./bench {
   blocks, code_on_screen, download, erase, mark, open_carved_pair, open_with, pick_file,
@@ -138,26 +137,4 @@ test "a file takes it to a fresh browser, unless the file was edited to break a 
   pick_file(fresh, "good.json", file)
   expect blocks(fresh)[1] == "Block 2 Carved A Iron red Ripple blue Spare wood to cut away"
   expect hatched_on(fresh, ".blocks li:nth-child(2)") == dots([(23, 14)])
-}
-
-test "a file from before blocks could be marked opens with nothing carved, and with its code" {
-  row = ".".repeat(48)
-  inks = [("#ffff00", "#{row[1..]}"), ("#0000ff", "....#{row[5..]}")].map(((pigment, first)) => {
-    rows = json.encode([first] + List.filled(31, row))
-    `{"name":"Ink","pigment":"PIGMENT","strength":100,"rows":ROWS}`
-      .replace("PIGMENT", pigment)
-      .replace("ROWS", rows)
-  })
-
-  tab = open_with(bench.four_inks())
-  tab.click("Studies")
-  pick_file(
-    tab,
-    "old.json",
-    `{"title":"Old","distance":3,"order":"lightest_first","inks":[INKS]}`.replace(
-      "INKS",
-      inks.join(","),
-    ),
-  )
-  expect code_on_screen(tab) == "TJ3RCHM9" and tab.is_visible("0 carved, 1 left to carve")
 }

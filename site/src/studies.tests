@@ -1,5 +1,8 @@
+import json
 import test_tabs { css, role }
-import ./bench { as_file, blocks, choose, choose_order, download, four_inks, open_with, pick_file }
+import ./bench {
+  as_file, blocks, choose, choose_order, code_on_screen, download, four_inks, open_with, pick_file,
+}
 import ./design { Design }
 import ./study_file
 
@@ -66,4 +69,26 @@ test "a study whose file gave it a very long title can still be downloaded" {
   pick_file(tab, "long.json", file)
   expect as_file(tab) == file
   expect tab.downloads()[0].name == "{"富".repeat(60)} - study.json"
+}
+
+test "a file from before blocks could be marked opens with nothing carved, and with its code" {
+  row = ".".repeat(48)
+  inks = [("#ffff00", "#{row[1..]}"), ("#0000ff", "....#{row[5..]}")].map(((pigment, first)) => {
+    rows = json.encode([first] + List.filled(31, row))
+    `{"name":"Ink","pigment":"PIGMENT","strength":100,"rows":ROWS}`
+      .replace("PIGMENT", pigment)
+      .replace("ROWS", rows)
+  })
+
+  tab = open_with(four_inks())
+  tab.click("Studies")
+  pick_file(
+    tab,
+    "old.json",
+    `{"title":"Old","distance":3,"order":"lightest_first","inks":[INKS]}`.replace(
+      "INKS",
+      inks.join(","),
+    ),
+  )
+  expect code_on_screen(tab) == "TJ3RCHM9" and tab.is_visible("0 carved, 1 left to carve")
 }
