@@ -67,10 +67,7 @@ def press(browser, x, y, by_finger, count):
         browser.call("Input.dispatchTouchEvent", type="touchStart", touchPoints=[{"x": x, "y": y}])
         browser.call("Input.dispatchTouchEvent", type="touchEnd", touchPoints=[])
     else:
-        for half in ["mousePressed", "mouseReleased"]:
-            browser.call(
-                "Input.dispatchMouseEvent", type=half, x=x, y=y, button="left", clickCount=count
-            )
+        browser.press_mouse(x, y, count=count)
 
 
 def press_twice(browser, control, edge, by_finger):

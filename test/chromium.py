@@ -92,6 +92,13 @@ class Browser:
         button = self.find(f"[...document.querySelectorAll('button')].find({is_named})")
         self.run(f"{button}.click()")
 
+    def press_mouse(self, x, y, button="left", count=1):
+        """Presses a button and lets it go. `count` is 2 for the second half of a double click."""
+        for half in ["mousePressed", "mouseReleased"]:
+            self.call(
+                "Input.dispatchMouseEvent", type=half, x=x, y=y, button=button, clickCount=count
+            )
+
     def store(self, inks, title="Trial", carved=()):
         """Leaves a study for the next visit to open, as long as nothing has been changed yet."""
         choices = {"distance": 3, "order": "lightest_first"}

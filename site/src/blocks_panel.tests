@@ -120,3 +120,17 @@ test "only the block with the least room is in the way, and a slanting gap is ro
     "above 4 cells, or two inks' wood would be too close on block 1 (Carved B).",
   )
 }
+
+test "two blocks that are both in the way are named in the order of their letters" {
+  tab = open_with([
+    ink("Yellow", "#ffff00", dots([(0, 0)])),
+    ink("Straw", "#ffffaa", dots([(4, 0)])),
+    ink("Blue", "#0000ff", dots([(0, 0)])),
+    ink("Black", "#000000", dots([(4, 0)])),
+  ])
+  mark(tab, 2)
+  mark(tab, 1)
+  expect tab.texts(css(".limit")) == [
+    "It can't go above 3 cells, or two inks' wood would be too close on block 2 (Carved A) and block 1 (Carved B).",
+  ]
+}

@@ -1,6 +1,10 @@
-import test_tabs { BrowserTab, css, role }
-import ./bench { code_on_screen, download, four_inks, open_with }
+import test_tabs { BrowserTab, css, open_tab, role }
+import ./bench { blocks, code_on_screen, download, four_inks, open_file, open_with }
+import ./design { Design, Inks }
 import ./samples
+import ./sketches { dots, ink }
+import ./study { Study }
+import ./tracing { drawings_in }
 
 with test_tabs
 
@@ -73,6 +77,16 @@ test "nor can a control character that's pasted into the name" {
   tab.paste("Ink name", "Soot\u{b}glue")
   tab.click("Carve")
   expect download(tab, "Download this guide").text().contains(">Soot\u{fffd}glue<")
+}
+
+test "a blank title or name has a stand-in, in the guide's caption and its file's name" {
+  inks: Inks = [ink("  ", "#ffff00", dots([(0, 0)])), ink("Blue", "#0000ff", dots([(4, 0)]))]
+  tab = open_tab("/")
+  open_file(tab, Study(Design { title: "  ", inks }))
+  tab.click("Carve")
+  file = download(tab, "Download this guide")
+  expect blocks(tab).size == 1 and file.name == "Untitled study - TJ3RCHM9 - block 1.svg"
+  expect drawings_in(file.text())[0].captions[2..4] == ["Untitled study", "Unnamed ink, Blue"]
 }
 
 test "if the block on show is regrouped away, the last one is shown" {

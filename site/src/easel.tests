@@ -1,10 +1,17 @@
 import test_tabs { BrowserTab, open_tab }
-import ./bench { begin_stroke, blocks, drawn, four_inks, open_with, paint, point_at_cell }
+import ./bench {
+  begin_stroke, blocks, choose, drawn, four_inks, open_with, paint, picture_on_screen,
+  point_at_cell, wait_out_double_click,
+}
 
 with test_tabs
 
 const black = "#000000"
 const first_black = "M144 48h8v8h-8zM144 56h8v8h-8z"
+
+fn painted_cells(tab: BrowserTab) -> Int {
+  picture_on_screen(tab, ".easel").count(color => color != "#faf4e4")
+}
 
 test "the sheet shows green where yellow and cyan overlap" {
   tab = open_with(four_inks())
@@ -20,6 +27,23 @@ test "a stroke is saved, and is one step to undo and redo" {
   tab.press("ctrl+shift+z")
   tab.reload()
   expect drawn(tab, black) == first_black + "M392 280h24v8h-24z"
+}
+
+// A page test can't press the middle button, so test/mouse.py does.
+test "a right click paints nothing, and Ctrl+Z and Ctrl+Y take back and redo a left click" {
+  tab = open_tab("/")
+  choose(tab, "Blank sheet")
+  wait_out_double_click()
+  point_at_cell(tab, 9, 9)
+  tab.right_click("Painting sheet")
+  expect tab.is_visible("Column 10, row 10: bare paper") and painted_cells(tab) == 0
+
+  paint(tab, (9, 9), (9, 9))
+  expect painted_cells(tab) == 4
+  tab.press("ctrl+z")
+  expect painted_cells(tab) == 0
+  tab.press("ctrl+y")
+  expect painted_cells(tab) == 4
 }
 
 test "painting too near an ink takes the two off their shared block" {

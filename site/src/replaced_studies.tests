@@ -24,6 +24,11 @@ fn expect_open(tab: BrowserTab, title: Str, strength: Int = 100) {
   expect saved_study(tab).design.title == title and tab.value("Strength") == "{strength}"
 }
 
+fn stored_list(tab: BrowserTab) -> List<SavedStudy> {
+  text = tab.stored(:unsent, "woodblock-drawer") else panic("no list is kept")
+  json.decode<List<SavedStudy>>(text)
+}
+
 // From the first number down to the last.
 fn series(first: Int, last: Int) -> List<Text> {
   List.filled_by(first - last + 1, i => "S{first - i}")
@@ -143,6 +148,21 @@ test "a look at a sample, taken back by Undo, leaves nothing in the list" {
   expect listed(tab) == ["Keep"]
 }
 
+test "a listed study that can't be read is left out, and the others still trade places" {
+  set_time_limit(120s)
+  tab = open_files(["A", "B", "C"])
+  [b, a] = stored_list(tab).map(saved => json.encode(saved)) else panic("two should be listed")
+  tab.store(:unsent, "woodblock-drawer", "[{b.replace("#ff0000", "red")},{a}]")
+  tab.reload()
+  expect_open(tab, "C")
+  expect listed(tab) == ["A"]
+
+  choose(tab, "A")
+  tab.reload()
+  expect_open(tab, "A")
+  expect listed(tab) == ["C"]
+}
+
 type Step = new_file | sample | go_back | repaint | undo | redo | reload
 
 // Undo needs some steps since the last reload, and Redo an Undo just before it.
@@ -174,8 +194,7 @@ fn Model.step_to(edit self, next: Version) {
 }
 
 fn kept_list(tab: BrowserTab) -> List<Version> {
-  text = tab.stored(:unsent, "woodblock-drawer") else panic("no list is kept")
-  json.decode<List<SavedStudy>>(text).map(saved => {
+  stored_list(tab).map(saved => {
     design = (saved.study() else panic("a listed study can't be read")).design
     (design.title, Int(design.inks[0].strength))
   })

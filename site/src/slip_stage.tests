@@ -1,4 +1,4 @@
-import test_tabs { BrowserTab, css }
+import test_tabs { BrowserTab, css, open_tab }
 import ./bench { drawn, four_inks, open_with, picture_on_screen, stacked_inks }
 
 with test_tabs
@@ -55,4 +55,28 @@ test "dragging the picture moves the impression, up to the limit" {
   tab.pointer_up()
   tab.point_at(css(".misprint"), 100.0, 100.0)
   expect tab.texts(css(".offset output")) == ["5 mm right", "6 mm up"]
+}
+
+fn expect_settings(tab: BrowserTab, block: Str, shift: [Text], picks_out_flaws: Bool) {
+  expect tab.attribute(block, "aria-pressed") == "true"
+  expect tab.texts(css(".offset output")) == shift
+  expect tab.is_checked("Pick out the flaws") == picks_out_flaws
+}
+
+test "its settings outlast the stage but not a reload, and aren't steps of Undo" {
+  set_time_limit(120s)
+  tab = open_tab("/")
+  tab.click("Slip")
+  expect_settings(tab, "Block 1", ["2 mm right", "1 mm down"], false)
+  tab.click("Block 3")
+  tab.type("Across", "-4")
+  tab.click("Pick out the flaws")
+  tab.click("Paint")
+  tab.click("Slip")
+  expect_settings(tab, "Block 3", ["4 mm left", "1 mm down"], true)
+  expect tab.is_disabled("Undo")
+
+  tab.reload()
+  tab.click("Slip")
+  expect_settings(tab, "Block 1", ["2 mm right", "1 mm down"], false)
 }

@@ -1,7 +1,8 @@
 import json
-import test_tabs { css, role }
+import test_tabs { css, open_tab, role }
 import ./bench {
-  as_file, blocks, choose, choose_order, code_on_screen, download, four_inks, open_with, pick_file,
+  as_file, blocks, choose, choose_order, code_on_screen, download, four_inks, listed, open_with,
+  pick_file, saved_study, titled, wait_out_double_click,
 }
 import ./design { Design }
 import ./study_file
@@ -14,6 +15,19 @@ test "a sample replaces the study, and Undo brings that back" {
   expect tab.is_visible("11 inks on 6 blocks")
   tab.click("Undo")
   expect tab.is_visible("4 inks on 3 blocks")
+}
+
+test "choosing the study that's open only closes the dialog, and takes up the first ink" {
+  tab = open_tab("/")
+  tab.click("Paint with Indigo")
+  choose(tab, "Fuji at dawn")
+  expect tab.count(css("dialog")) == 0 and not tab.has_text(css("body"), "Opened")
+  expect tab.is_disabled("Undo") and tab.value("Ink name") == "Dawn yellow"
+  wait_out_double_click()
+  expect listed(tab).is_empty()
+
+  choose(tab, "Carp and lotus")
+  expect tab.has_text(css("body"), "Opened Carp and lotus. Undo brings back the study before it.")
 }
 
 test "a blank sheet or a sample opens at 3 cells, lightest first" {
@@ -58,6 +72,22 @@ test "a file that isn't a study changes nothing" {
   expect tab.has_text(role(:alert), "menu.json isn't a study")
   tab.click("Close")
   expect tab.is_visible("4 inks on 3 blocks") and tab.is_disabled("Undo")
+}
+
+test "a file can have a million bytes, and no more" {
+  set_time_limit(120s)
+  good = study_file.write(titled("Big"))
+  tab = open_tab("/")
+  tab.click("Studies")
+  pick_file(tab, "big.json", good + " ".repeat(1_000_001 - good.size))
+  expect tab.texts(css("dialog .alert"))
+    == ["big.json isn't a study that this page can read. Nothing was changed."]
+  tab.click("Close")
+  expect tab.is_visible("10 inks on 5 blocks") and tab.is_disabled("Undo")
+
+  tab.click("Studies")
+  pick_file(tab, "big.json", good + " ".repeat(1_000_000 - good.size))
+  expect saved_study(tab) == titled("Big") and tab.is_visible("2 inks on 1 block")
 }
 
 // A file's name can have 255 bytes, and Chromium adds ".crdownload" while it's being written.
