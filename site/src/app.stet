@@ -7,8 +7,8 @@ import ./blocks_panel { BlocksPanel }
 import ./carve_stage { CarveStage }
 import ./keys
 import ./paint_stage { PaintStage }
-import ./painter
 import ./print_stage { PrintStage }
+import ./saving
 import ./shield { Shield }
 import ./slip_stage { SlipStage }
 import ./stages { Stage, go_to }
@@ -42,7 +42,7 @@ view Page() {
       </div>
     </header>
     <main>
-      if studio.is_unreadable {
+      if saving.is_unreadable {
         <p class="alert warning" role="alert">
           "The study saved in this browser couldn't be read, so this is an earlier one or a sample."
         </p>

@@ -1,49 +1,19 @@
-// The studies that others were opened over, newest first. Undo can't be their only way back, since
-// a reload or a change in another tab clears it.
-import storage
+// The rules for the list of studies that others were opened over, which saving.stet stores. Undo
+// can't be their only way back, since a reload or a change in another tab clears it.
 import ./samples
 import ./study { Study }
 import ./study_file { SavedStudy, to_saved }
 
 pub const capacity = 12
 
-const key = "woodblock-drawer"
-
-live slot = storage.slot(key, List<SavedStudy>(), area: :unsent)
-
-pub live studies = @slot.value.filter_map(saved => saved.study())
-
-// Whether the browser has kept any list.
-pub fn is_stored() -> Bool { Storage.get(:unsent, key) is not none }
-
-// Adds a study that's about to be replaced, and takes nothing out, even if the drawer is full. It's
-// false if the browser wouldn't store that, and the drawer is then as it was.
-pub fn secure(replaced: Study) -> Bool {
-  saved = to_keep(replaced) else return true
-  is_added = @slot.change(it => {
-    is_new = not it.has(saved)
-    if is_new { it.insert(0, saved) }
-    is_new
-  })
-
-  if not @slot.has_failed { return true }
-  if is_added { @slot.change(it => it.retain(other => other != saved)) }
-  false
-}
-
-// The study that was opened leaves the drawer, and the one that it replaced goes in first.
-pub fn trade(replaced: Study, opened: Study) {
-  (put_in, taken_out) = (to_keep(replaced), to_saved(opened))
-  @slot.change(it => it = traded(it, put_in, taken_out))
-}
-
 // An untouched sample can be opened again anyway, and would only push someone's own work out.
-fn to_keep(study: Study) -> SavedStudy? {
+pub fn to_keep(study: Study) -> SavedStudy? {
   is_sample = study.design == samples.blank() or samples.all().has(study.design)
   if is_sample and study.carved.is_empty() { none } else { to_saved(study) }
 }
 
-fn traded(kept: [SavedStudy], replaced: SavedStudy?, opened: SavedStudy) -> List<SavedStudy> {
+// The study that was opened leaves the drawer, and the one that it replaced goes in first.
+pub fn traded(kept: [SavedStudy], replaced: SavedStudy?, opened: SavedStudy) -> List<SavedStudy> {
   claim if replaced is not none { result.first() == replaced }
   claim every study in result { study == replaced or (kept.has(study) and study != opened) }
 

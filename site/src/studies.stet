@@ -7,6 +7,7 @@ import ./design { Design }
 import ./downloads
 import ./drawer
 import ./samples
+import ./saving
 import ./shapes
 import ./sheet { Sheet }
 import ./studio
@@ -22,7 +23,7 @@ pub view StudiesDialog(on.close) {
   fn open(study: Study) {
     is_another = study != studio.study
     studio.open(study) catch refusal {
-      @problem = refusal.reason()
+      @problem = studio.reason_for(refusal)
       return Window.scroll_into_view("problem")
     }
 
@@ -98,7 +99,10 @@ view Gallery(on.choose: Design) {
 }
 
 view Replaced(on.choose: Study) {
-  live others = drawer.studies.filter(study => study != studio.study)
+  // A study leaves the list as it's opened, but the open one can still be there: if full storage or
+  // a crash cut a trade short, if an earlier version of the page left it in, or if edits have made
+  // it the same as a listed one. Choosing it would do nothing, so it isn't offered.
+  live others = saving.listed.filter(study => study != studio.study)
 
   if not @others.is_empty() {
     <h2>"Replaced earlier"</h2>

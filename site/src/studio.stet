@@ -1,47 +1,26 @@
 // The study that's open, and the blocks that follow from it. The blocks are never stored, so they
 // can't fall behind the painting.
-import json
-import storage
 import extra/undo
 import widgets/toasts
 import ./design { Ink }
-import ./drawer
 import ./guide { print }
 import ./plan { plan_of }
-import ./samples
+import ./saving { NoRoom }
 import ./separation { Order, separate }
 import ./spacing { Distance }
 import ./study { NothingToPrint, OffWood, Study, after_removal }
-import ./study_file { SavedStudy, to_saved }
 import ./survey { Survey }
 import ./wood { Letter, wood_of }
 
 // A control that makes many small changes in a row, which Undo takes back together.
 pub type Control = title | distance | name(ink: Size) | pigment(ink: Size) | strength(ink: Size)
 
-// The study with this title wasn't opened, since the open one couldn't be listed.
-pub data NoRoom { title: Text }
-
-pub fn NoRoom.reason(self) -> Text {
-  "{@title} wasn't opened, since this browser has no room to keep the open study. Save your work as a file before you clear this site's storage."
+pub fn reason_for(refusal: NoRoom) -> Text {
+  "{refusal.title} wasn't opened, since this browser has no room to keep the open study. Save your work as a file before you clear this site's storage."
 }
 
 // A value that's left this long was chosen, and not just passed through.
 const pause = 1s
-
-const key = "woodblock-study"
-
-// Earlier versions of the page kept the study here. It's shown until the first change is saved.
-live former_slot = storage.slot(key, to_saved(Study(samples.fuji())), from_text: read_saved)
-
-// `:unsent` is the area that outlasts a browser that's killed.
-live slot = storage.slot(
-  key,
-  @former_slot.value,
-  from_text: read_saved,
-  area: :unsent,
-  on.outside_change: adopt_outside_change(),
-)
 
 // A step of Undo. `opening` goes up as each study is opened, so that going back to another study
 // can be told from taking back an edit.
@@ -56,9 +35,8 @@ var chosen_ink: Size = 0
 // Counts the changes, so that a stroke can tell if the study has changed under it.
 pub var revision = 0
 
-pub live study = @slot.value.study() else panic("only a readable study gets into the slot")
+pub live study = saving.study
 live version = Version { study: @study, opening: @opening }
-pub live is_unreadable = @slot.is_unreadable or (@slot.found is none and @former_slot.is_unreadable)
 pub live inks = @study.design.inks
 pub live carved = @study.carved
 pub live gaps = Survey(@inks)
@@ -88,13 +66,8 @@ pub fn block_name(letter: Letter) -> Text {
   "block {block_with(letter) + 1} ({wood.label(letter)})"
 }
 
-fn read_saved(text: Str) -> SavedStudy? {
-  saved = try json.try_decode<SavedStudy>(text)
-  if saved.study() is none { none } else { saved }
-}
-
 // Undo would now erase another tab's work.
-fn adopt_outside_change() {
+pub fn adopt_outside_change() {
   @history.clear()
   note_change(none)
 }
@@ -105,16 +78,12 @@ fn note_change(control: Control?) {
   @revision += 1
 }
 
-fn save(next: Study, control: Control? = none) {
-  @slot.set(to_saved(next))
-  note_change(control)
-}
-
 fn change(next: Study, control: Control? = none) {
   if next == @study { return }
   is_same_control = control is not none and control == @last_control
   if not is_same_control or Clock.monotonic() - @changed_at >= pause { @history.record(@version) }
-  save(next, control)
+  saving.save(next)
+  note_change(control)
 }
 
 pub fn go_back() {
@@ -122,7 +91,7 @@ pub fn go_back() {
   if not @history.undo(edit earlier) { return }
   show(earlier) catch refusal {
     @history.redo(edit earlier)
-    toasts.show(refusal.reason())
+    toasts.show(reason_for(refusal))
   }
 }
 
@@ -131,24 +100,14 @@ pub fn go_forward() {
   if not @history.redo(edit later) { return }
   show(later) catch refusal {
     @history.undo(edit later)
-    toasts.show(refusal.reason())
+    toasts.show(reason_for(refusal))
   }
 }
 
 fn show(next: Version) {
-  if next.opening == @opening { save(next.study) } else { replace_with(next.study) }
+  if next.opening == @opening { saving.save(next.study) } else { saving.replace_with(next.study) }
   @opening = next.opening
-}
-
-// Any of these writes can fail for want of room. So the open study is listed before it's
-// overwritten, and none leaves the list until the other is saved. Where nothing is stored, nothing
-// can be lost, so the page carries on.
-fn replace_with(other: Study) {
-  replaced = copy @study
-  is_stored = Storage.get(:unsent, key) is not none or Storage.get(:local, key) is not none
-  if not drawer.secure(replaced) and is_stored { fail NoRoom { title: other.design.short_label() } }
-  save(other)
-  if not @slot.has_failed or not drawer.is_stored() { drawer.trade(replaced, other) }
+  note_change(none)
 }
 
 pub fn select(position: Size) { @chosen_ink = position }
