@@ -5,6 +5,7 @@ import widgets/toasts
 import widgets/tooltips
 import ./blocks_panel { BlocksPanel }
 import ./carve_stage { CarveStage }
+import ./history
 import ./keys
 import ./paint_stage { PaintStage }
 import ./print_stage { PrintStage }
@@ -81,8 +82,8 @@ view UndoButtons() {
     class="ghost icon"
     aria-label="Undo"
     data-tip="Undo"
-    disabled={not studio.history.can_undo()}
-    on.click={studio.go_back()}
+    disabled={not history.can_undo}
+    on.click={studio.go(:back)}
   >
     <Icon name={icons.undo_2}/>
   </button>
@@ -90,8 +91,8 @@ view UndoButtons() {
     class="ghost icon"
     aria-label="Redo"
     data-tip="Redo"
-    disabled={not studio.history.can_redo()}
-    on.click={studio.go_forward()}
+    disabled={not history.can_redo}
+    on.click={studio.go(:forward)}
   >
     <Icon name={icons.redo_2}/>
   </button>

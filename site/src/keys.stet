@@ -25,8 +25,8 @@ pub fn press(event: KeyEvent) {
   match @listener.press(event, commands()) else return {
     // In the middle of a stroke, that stroke is the latest thing to take back.
     :undo if painter.is_painting => painter.cancel()
-    :undo => studio.go_back()
-    :redo => studio.go_forward()
+    :undo => studio.go(:back)
+    :redo => studio.go(:forward)
     :cancel => painter.cancel()
     :tool(tool) => painter.pick_up(tool)
   }

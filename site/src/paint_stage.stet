@@ -1,10 +1,10 @@
 import icons { Icon }
 import ./easel { Easel }
+import ./history
 import ./inks_panel { InksPanel }
 import ./neighbors { Clearance, GapMarker, Neighbors }
 import ./painter
 import ./stroke { Tool }
-import ./studio
 
 pub view PaintStage() {
   var shows_clearance = false
@@ -12,7 +12,7 @@ pub view PaintStage() {
 
   // A change can take away the chip that's being pointed at, which then never hears the pointer go.
   task stop_comparing {
-    restart on studio.revision, painter.is_painting
+    restart on history.revision, painter.is_painting
     @compared = none
   }
 

@@ -3,6 +3,7 @@
 import widgets/toasts
 import ./design { Ink }
 import ./grid
+import ./history
 import ./stroke { Spot, Stroke, Tool, Width }
 import ./studio
 import ./study { Study }
@@ -17,7 +18,7 @@ pub var width: Width = 2
 var begun: Gesture? = none
 
 // A stroke is dropped if the study changes under it, since its ink may have moved or gone.
-live gesture = if @begun?.revision == studio.revision { @begun } else { none }
+live gesture = if @begun?.revision == history.revision { @begun } else { none }
 pub live is_painting = @gesture is not none
 pub live is_by_keys = @gesture?.hand == Hand.keyboard
 
@@ -52,7 +53,7 @@ pub fn begin(hand: Hand, spot: Spot) {
     hand,
     ink: studio.selected,
     stroke: Stroke(@tool, @width, spot, studio.inks),
-    revision: studio.revision,
+    revision: history.revision,
   }
 }
 

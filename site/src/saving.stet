@@ -3,8 +3,8 @@
 import json
 import storage
 import ./drawer { to_keep, traded }
+import ./history
 import ./samples
-import ./studio
 import ./study { Study }
 import ./study_file { SavedStudy, to_saved }
 
@@ -23,7 +23,7 @@ live study_slot = storage.slot(
   @former_slot.value,
   from_text: read_saved,
   area: :unsent,
-  on.outside_change: studio.adopt_outside_change(),
+  on.outside_change: history.forget(),
 )
 
 live list_slot = storage.slot(list_key, List<SavedStudy>(), area: :unsent)

@@ -1,9 +1,9 @@
 // The study that's open, and the blocks that follow from it. The blocks are never stored, so they
 // can't fall behind the painting.
-import extra/undo
 import widgets/toasts
 import ./design { Ink }
 import ./guide { print }
+import ./history { Control, Direction, change }
 import ./plan { plan_of }
 import ./saving { NoRoom }
 import ./separation { Order, separate }
@@ -12,31 +12,13 @@ import ./study { NothingToPrint, OffWood, Study, after_removal }
 import ./survey { Survey }
 import ./wood { Letter, wood_of }
 
-// A control that makes many small changes in a row, which Undo takes back together.
-pub type Control = title | distance | name(ink: Size) | pigment(ink: Size) | strength(ink: Size)
-
 pub fn reason_for(refusal: NoRoom) -> Text {
   "{refusal.title} wasn't opened, since this browser has no room to keep the open study. Save your work as a file before you clear this site's storage."
 }
 
-// A value that's left this long was chosen, and not just passed through.
-const pause = 1s
-
-// A step of Undo. `opening` goes up as each study is opened, so that going back to another study
-// can be told from taking back an edit.
-pub data Version { study: Study, opening: Int }
-
-pub var history = undo.History<Version>.new(max_steps: 200)
-var opening = 0
-var last_control: Control? = none
-var changed_at = Clock.monotonic()
 var chosen_ink: Size = 0
 
-// Counts the changes, so that a stroke can tell if the study has changed under it.
-pub var revision = 0
-
 pub live study = saving.study
-live version = Version { study: @study, opening: @opening }
 pub live inks = @study.design.inks
 pub live carved = @study.carved
 pub live gaps = Survey(@inks)
@@ -64,50 +46,6 @@ fn block_with(letter: Letter) -> Size {
 // How a sentence names a carved block.
 pub fn block_name(letter: Letter) -> Text {
   "block {block_with(letter) + 1} ({wood.label(letter)})"
-}
-
-// Undo would now erase another tab's work.
-pub fn adopt_outside_change() {
-  @history.clear()
-  note_change(none)
-}
-
-fn note_change(control: Control?) {
-  @last_control = control
-  @changed_at = Clock.monotonic()
-  @revision += 1
-}
-
-fn change(next: Study, control: Control? = none) {
-  if next == @study { return }
-  is_same_control = control is not none and control == @last_control
-  if not is_same_control or Clock.monotonic() - @changed_at >= pause { @history.record(@version) }
-  saving.save(next)
-  note_change(control)
-}
-
-pub fn go_back() {
-  var earlier = copy @version
-  if not @history.undo(edit earlier) { return }
-  show(earlier) catch refusal {
-    @history.redo(edit earlier)
-    toasts.show(reason_for(refusal))
-  }
-}
-
-pub fn go_forward() {
-  var later = copy @version
-  if not @history.redo(edit later) { return }
-  show(later) catch refusal {
-    @history.undo(edit later)
-    toasts.show(reason_for(refusal))
-  }
-}
-
-fn show(next: Version) {
-  if next.opening == @opening { saving.save(next.study) } else { saving.replace_with(next.study) }
-  @opening = next.opening
-  note_change(none)
 }
 
 pub fn select(position: Size) { @chosen_ink = position }
@@ -162,11 +100,10 @@ fn explain(refusal: NothingToPrint) {
 pub fn set_title(title: Str) { change(@study.with_title(title), :title) }
 
 pub fn open(other: Study) fails NoRoom {
-  if other != @study {
-    before = copy @version
-    show(Version { study: other, opening: @opening + 1 })
-    @history.record(before)
-  }
-
+  history.open(other)
   select(0)
+}
+
+pub fn go(direction: Direction) {
+  history.go(direction) catch refusal { toasts.show(reason_for(refusal)) }
 }
