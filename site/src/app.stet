@@ -5,6 +5,7 @@ import widgets/toasts
 import widgets/tooltips
 import ./blocks_panel { BlocksPanel }
 import ./carve_stage { CarveStage }
+import ./edits
 import ./history
 import ./keys
 import ./paint_stage { PaintStage }
@@ -83,7 +84,7 @@ view UndoButtons() {
     aria-label="Undo"
     data-tip="Undo"
     disabled={not history.can_undo}
-    on.click={studio.go(:back)}
+    on.click={edits.undo()}
   >
     <Icon name={icons.undo_2}/>
   </button>
@@ -92,7 +93,7 @@ view UndoButtons() {
     aria-label="Redo"
     data-tip="Redo"
     disabled={not history.can_redo}
-    on.click={studio.go(:forward)}
+    on.click={edits.redo()}
   >
     <Icon name={icons.redo_2}/>
   </button>

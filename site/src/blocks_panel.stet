@@ -1,5 +1,6 @@
 // The panel that's beside every stage: the distance to keep, and the blocks that it leads to.
 import ./block { Block, InkNames }
+import ./edits
 import ./grid { cell_mm }
 import ./separation { separate }
 import ./spacing { Distance, max_distance }
@@ -103,7 +104,7 @@ view DistanceField() {
           aria-label="{count.with_noun("block", "blocks")} at a distance of {i + 1}"
           aria-pressed={@distance == i + 1}
           style.height="{14 + count * 3}px"
-          on.click={studio.set_distance(i + 1)}
+          on.click={edits.set_distance(i + 1)}
         >
           "{count}"
         </button>
@@ -120,7 +121,7 @@ view DistanceField() {
       min="1"
       max={max_distance}
       value={@distance}
-      on.input={studio.set_distance(value)}
+      on.input={edits.set_distance(value)}
     />
     <small>
       "The bare wood to keep between inks on one block. Each bar counts the blocks it would take."

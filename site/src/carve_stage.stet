@@ -3,6 +3,7 @@ import ./block { Block, BlockChoices }
 import ./board
 import ./design { picture_of }
 import ./downloads
+import ./edits
 import ./grid { cell_count, cell_mm }
 import ./guide { Guide, print }
 import ./shapes
@@ -78,7 +79,7 @@ pub view CarveStage() {
 // Whether the block on show has been carved, and the buttons that change that.
 view Record(block: Size, guide: Guide) {
   fn toggle() {
-    if guide.letter is some(letter) { studio.release(letter) } else { studio.mark(block) }
+    if guide.letter is some(letter) { edits.release(letter) } else { edits.mark(block) }
   }
 
   <section class="record" aria-label="Carving">
@@ -86,7 +87,7 @@ view Record(block: Size, guide: Guide) {
       <h2>{guide.label(block)}</h2>
       <div class="row">
         if guide.letter is some(letter) {
-          <button disabled={not guide.has_spare()} on.click={studio.finish_cuts(letter)}>
+          <button disabled={not guide.has_spare()} on.click={edits.finish_cuts(letter)}>
             "Cuts are done"
           </button>
         }

@@ -4,6 +4,7 @@ import widgets/menus
 import ./block { CarvedBadge }
 import ./color { Color, Strength }
 import ./design { Ink, max_inks }
+import ./edits
 import ./pigments { Pigment }
 import ./sheet { Swatch }
 import ./shield
@@ -50,7 +51,7 @@ view AddInk() {
     <menus.Menu class="small">
       view label() { <Icon name={icons.plus}/>"Add ink" }
       for pigment in Pigment.all {
-        <menus.MenuItem on.click={studio.add_ink(pigment.ink(studio.inks))}>
+        <menus.MenuItem on.click={edits.add_ink(pigment.ink(studio.inks))}>
           <Swatch color={pigment.color()}/>{pigment.label}
         </menus.MenuItem>
       }
@@ -99,7 +100,7 @@ view MergeInk() {
     view label() { <Icon name={icons.merge}/>"Merge into…" }
     for position, ink in studio.inks key position {
       if position == studio.selected { continue }
-      <menus.MenuItem on.click={studio.merge_into(position)}>
+      <menus.MenuItem on.click={edits.merge_into(position)}>
         <Swatch color={ink.tint()}/><span class="choice">{ink.label()}</span>
       </menus.MenuItem>
     }
@@ -108,19 +109,19 @@ view MergeInk() {
 
 // The second half of a double click would remove the next ink too.
 fn remove(click: PointerEvent) {
-  if click.click_count <= 1 { studio.remove_ink(studio.selected) }
+  if click.click_count <= 1 { edits.remove_ink(studio.selected) }
   shield.raise()
 }
 
 fn rename(name: Str) {
-  studio.set_ink(studio.selected, Ink { ..studio.ink, name }, :name(studio.selected))
+  edits.set_ink(studio.selected, Ink { ..studio.ink, name }, :name(studio.selected))
 }
 
 fn set_pigment(hex: Str) {
   pigment = Color.parse(hex) else return
-  studio.set_ink(studio.selected, Ink { ..studio.ink, pigment }, :pigment(studio.selected))
+  edits.set_ink(studio.selected, Ink { ..studio.ink, pigment }, :pigment(studio.selected))
 }
 
 fn set_strength(strength: Strength) {
-  studio.set_ink(studio.selected, Ink { ..studio.ink, strength }, :strength(studio.selected))
+  edits.set_ink(studio.selected, Ink { ..studio.ink, strength }, :strength(studio.selected))
 }

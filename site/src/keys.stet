@@ -1,8 +1,8 @@
 // The keyboard's shortcuts.
 import widgets/shortcuts { Command }
+import ./edits
 import ./painter
 import ./stroke { Tool }
-import ./studio
 
 type Shortcut = undo | redo | cancel | tool(Tool)
 
@@ -25,8 +25,8 @@ pub fn press(event: KeyEvent) {
   match @listener.press(event, commands()) else return {
     // In the middle of a stroke, that stroke is the latest thing to take back.
     :undo if painter.is_painting => painter.cancel()
-    :undo => studio.go(:back)
-    :redo => studio.go(:forward)
+    :undo => edits.undo()
+    :redo => edits.redo()
     :cancel => painter.cancel()
     :tool(tool) => painter.pick_up(tool)
   }

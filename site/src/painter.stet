@@ -2,8 +2,10 @@
 // finished, so it's one step to undo, and one that's interrupted leaves nothing behind.
 import widgets/toasts
 import ./design { Ink }
+import ./edits
 import ./grid
 import ./history
+import ./refusals
 import ./stroke { Spot, Stroke, Tool, Width }
 import ./studio
 import ./study { Study }
@@ -44,9 +46,7 @@ pub fn begin(hand: Hand, spot: Spot) {
   // A palm or a second finger doesn't take over.
   if @gesture is some(held) and held.hand != hand { return }
   if @tool == :move and wood_of(studio.carved, studio.selected) is some(wood) {
-    return toasts.show(
-      "{studio.ink.label()} can't be moved, since it's cut in {studio.block_name(wood.letter)}."
-    )
+    return toasts.show(refusals.cannot_move(studio.ink, wood.letter))
   }
 
   @begun = Gesture {
@@ -65,11 +65,9 @@ pub fn finish(hand: Hand) {
   if @gesture is some(held) and held.hand == hand {
     ink = studio.inks[held.ink]
     area = held.stroke.applied_to(ink.area)
-    studio.set_ink(held.ink, Ink { ..ink, area })
+    edits.set_ink(held.ink, Ink { ..ink, area })
     if wood_of(studio.carved, held.ink) is some(wood) and not grid.is_within(area, wood.area) {
-      toasts.show(
-        "{ink.label()} can only be painted on its own wood, on {studio.block_name(wood.letter)}. The rest of the stroke was dropped."
-      )
+      toasts.show(refusals.stroke_off_wood(ink, wood.letter))
     }
   }
 

@@ -4,6 +4,7 @@ import ./board
 import ./color { paper }
 import ./design
 import ./downloads
+import ./edits
 import ./grid
 import ./guide
 import ./separation { Order }
@@ -35,7 +36,7 @@ pub view PrintStage() {
 
   <section class="panel">
     <h2>"Printing order"</h2>
-    <select aria-label="Order" value={studio.study.order} on.change={studio.set_order(value)}>
+    <select aria-label="Order" value={studio.study.order} on.change={edits.set_order(value)}>
       for order in Order.all { <option value={order.name}>{order.label}</option> }
     </select>
     <div class="choices">

@@ -6,6 +6,8 @@ import widgets/toasts
 import ./design { Design }
 import ./downloads
 import ./drawer
+import ./edits
+import ./refusals
 import ./samples
 import ./saving
 import ./shapes
@@ -22,8 +24,8 @@ pub view StudiesDialog(on.close) {
 
   fn open(study: Study) {
     is_another = study != studio.study
-    studio.open(study) catch refusal {
-      @problem = studio.reason_for(refusal)
+    edits.open(study) catch refusal {
+      @problem = refusals.no_room(refusal.title)
       return Window.scroll_into_view("problem")
     }
 
@@ -40,7 +42,7 @@ pub view StudiesDialog(on.close) {
     if await read_study(file) is some(study) {
       open(study)
     } else {
-      @problem = "{Files.name(file)} isn't a study that this page can read. Nothing was changed."
+      @problem = refusals.not_a_study(Files.name(file))
     }
   }
 
@@ -54,7 +56,7 @@ pub view StudiesDialog(on.close) {
     <div class="current">
       <label>
         "Title"
-        <input maxlength="60" value={studio.study.design.title} on.input={studio.set_title(value)}/>
+        <input maxlength="60" value={studio.study.design.title} on.input={edits.set_title(value)}/>
       </label>
       <button on.click={downloads.save_study()}>
         <Icon name={icons.download}/>"Save as a file"
