@@ -3,9 +3,9 @@
 import widgets/toasts
 import ./design { Ink }
 import ./history { Control, Direction, change }
+import ./printing_order { Order }
 import ./refusals
 import ./saving { NoRoom }
-import ./separation { Order }
 import ./spacing { Distance }
 import ./studio
 import ./study { NothingToPrint, OffWood, Study, after_removal }

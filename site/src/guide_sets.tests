@@ -9,7 +9,8 @@ import ./color { Color }
 import ./design { Design, Ink, Inks }
 import ./grid { Area }
 import ./plan { plan_of }
-import ./separation { Order, separate }
+import ./printing_order { Order }
+import ./separation { separate }
 import ./sketches { dots, ink }
 import ./spacing { Distance }
 import ./study { Study }

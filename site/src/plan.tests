@@ -1,4 +1,5 @@
-import ./separation { Order, separate }
+import ./printing_order { Order }
+import ./separation { separate }
 import ./sketches { Doodle, dots, ink, inks_of }
 import ./spacing { Distance }
 import ./survey { Survey }

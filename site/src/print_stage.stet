@@ -7,7 +7,7 @@ import ./downloads
 import ./edits
 import ./grid
 import ./guide
-import ./separation { Order }
+import ./printing_order { Order }
 import ./shapes
 import ./sheet { Sheet }
 import ./studio

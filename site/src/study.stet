@@ -1,7 +1,9 @@
 // A study, and the changes that have to respect its carved blocks.
 import ./design { Design, Ink, Inks }
 import ./grid { Area, Cell }
-import ./separation { Order, keeps_apart, separate }
+import ./printing_order { Order }
+import ./separation { separate }
+import ./separation_rules { keeps_apart }
 import ./spacing { Distance, are_apart }
 import ./survey { Survey }
 import ./wood {

@@ -4,7 +4,7 @@ import json { Json }
 import ./color { Color, Strength }
 import ./design { Design, Ink, Inks, max_inks }
 import ./grid { Area, column_of, columns, row_of }
-import ./separation { Order }
+import ./printing_order { Order }
 import ./spacing { Distance }
 import ./study { Study }
 import ./wood { Wood, letter_name, letter_named }
