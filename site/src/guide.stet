@@ -59,20 +59,20 @@ pub spec fn lists_used_inks(guide: Guide, inks: [Ink]) -> Bool {
   }
 }
 
-// The guide for the inks that `block_of` puts on this block. An unused ink needs no wood.
-pub fn guide_for(inks: [Ink], block_of: [Int], block: Int) -> Guide {
-  require block_of.size == inks.size
+// The guide for a block with the inks that `is_on_block` picks. An unused ink needs no wood.
+pub fn guide_for(inks: [Ink], is_on_block: [Bool]) -> Guide {
+  require is_on_block.size == inks.size
   claim is_reversed(result, inks) and lists_used_inks(result, inks)
-  claim every face in result.faces { block_of[face.ink] == block }
+  claim every face in result.faces { is_on_block[face.ink] }
   claim every ink in 0..inks.size {
-    result.carries(ink) == (block_of[ink] == block and inks[ink].is_used())
+    result.carries(ink) == (is_on_block[ink] and inks[ink].is_used())
   }
 
   claim every ink in 0..inks.size { result.faces.count(face => face.ink == ink) <= 1 }
 
   var faces = List<Face>()
   for position, ink in inks {
-    if block_of[position] == block and ink.is_used() {
+    if is_on_block[position] and ink.is_used() {
       faces.push(Face { ink: position, area: grid.mirrored(ink.area) })
     }
   }

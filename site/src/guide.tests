@@ -5,12 +5,12 @@ fn two_inks() -> List<Ink> {
 }
 
 test "a guide has its own inks, reversed" {
-  guide = guide_for(two_inks(), [0, 1], 1)
+  guide = guide_for(two_inks(), [false, true])
   expect guide.faces == [Face { ink: 1, area: dots([(7, 9), (6, 9)]) }]
 }
 
 test "the corner mark is at a block's lower right, as a carver expects" {
-  marks = guide_for(two_inks(), [0, 1], 0).marks
+  marks = guide_for(two_inks(), [true, false]).marks
   expect marks.map(mark => (mark.left, mark.top)) == [(432, 280), (408, 304), (120, 304)]
 }
 

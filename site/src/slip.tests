@@ -4,7 +4,7 @@ import ./sketches { Doodle, box, ink, inks_of }
 // The bare, altered and stray areas when the first ink slips and the second doesn't.
 fn flaws(moving: grid.Area, steady: grid.Area, slip: Slip) -> List<Int> {
   inks = [ink("Red", "#ff0000", moving), ink("Blue", "#0000ff", steady)]
-  pieces = misprint(inks, guide_for(inks, [0, 1], 0), slip)
+  pieces = misprint(inks, guide_for(inks, [true, false]), slip)
   Flaw.all.map(flaw => flawed_area(pieces, flaw))
 }
 
@@ -59,7 +59,7 @@ test "all of a block's inks land out of place together, and no others do" (
   slip: Slip,
 ) {
   inks = inks_of(doodle)
-  pieces = misprint(inks, guide_for(inks, List.filled_by(inks.size, i => i % 2), 0), slip)
+  pieces = misprint(inks, guide_for(inks, List.filled_by(inks.size, i => i % 2 == 0)), slip)
   expect pieces.sum(piece => piece.rect.width * piece.rect.height) == 400 * 272
   for piece in pieces {
     Rect { left, top, width, height } = piece.rect

@@ -6,7 +6,7 @@ import ./tracing { Traced, drawings_in }
 
 test "a guide's file has every one of its inks, reversed and at full size" (doodle: Doodle) {
   inks = inks_of(doodle)
-  all_on_one = guide_for(inks, List.filled(inks.size, 0), 0)
+  all_on_one = guide_for(inks, List.filled(inks.size, true))
   plan = plan_of([all_on_one]) else panic("no plan")
   [drawing] = drawings_in(guide_svg(plan, 0, Design { title: "Trial", inks }).text())
     else panic("not one drawing")

@@ -3,8 +3,11 @@ import ./design { Ink, max_inks }
 import ./grid { Area, Cell }
 import ./spacing { Distance, are_apart, leaves_room, max_distance, narrowest_gap }
 
-// What's written on a carved block, where 0 is A. Each block prints an ink, so 12 are enough.
-pub type Letter = Int where 0 <= it < max_inks
+// Each carved block prints an ink, so there can't be more of them than there are inks.
+pub const letter_count = max_inks
+
+// What's written on a carved block, where 0 is A.
+pub type Letter = Int where 0 <= it < letter_count
 
 // What was left standing for one ink, as the finished print is seen. It outlasts its ink, which is
 // then none. A carved block is all the wood that has one letter.
@@ -26,7 +29,7 @@ pub fn next_letter(carved: [Wood]) -> Letter {
     any wood in carved { wood.letter == earlier }
   }
 
-  for letter in 0..max_inks {
+  for letter in 0..letter_count {
     if carved.all(wood => wood.letter != letter) { return letter }
   }
 
@@ -133,7 +136,7 @@ pub fn greatest_distance(carved: [Wood]) -> Int {
 // The blocks whose wood is too close together for this distance.
 pub fn blocks_in_the_way(carved: [Wood], distance: Distance) -> List<Letter> {
   var found = List<Letter>()
-  for letter in 0..max_inks {
+  for letter in 0..letter_count {
     if greatest_distance(carved.filter(wood => wood.letter == letter)) < distance {
       found.push(letter)
     }
