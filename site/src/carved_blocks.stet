@@ -60,13 +60,10 @@ pub proof fn suits_the_wood(guide: Guide, inks: [Ink], carved: [Wood], distance:
   }
 
   if is_sound(carved, inks, distance) {
-    prove prints_from_wood(guide, carved)
-
     // A cell that prints is no other ink's wood on that block, since those keep the distance.
     prove every face in guide.faces {
       every cell: Cell { not (face.area[cell] and guide.spare[cell]) }
     } by {
-      prove opposite(opposite(cell)) == cell
       prove face.area[cell] == inks[face.ink].area[opposite(cell)]
       prove if guide.letter is some(letter) and face.area[cell] {
         not is_spare(carved, inks, letter, opposite(cell))
@@ -83,6 +80,7 @@ pub proof fn leaves_room_on(guide: Guide, inks: [Ink], carved: [Wood], distance:
   }
 
   if is_sound(carved, inks, distance) and guide.letter is some(letter) {
+    // Any two of its inks are within wood that has this letter.
     prove every later in 0..inks.size {
       every earlier in 0..later {
         if guide.carries(later) and guide.carries(earlier) {

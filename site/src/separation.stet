@@ -13,7 +13,7 @@ import ./separation_rules {
 }
 import ./spacing { Distance }
 import ./survey { Survey }
-import ./wood { Letter, Wood, is_free, is_sound }
+import ./wood { Wood, is_sound }
 
 pub fn separate(
   survey: Survey,
@@ -72,7 +72,6 @@ pub fn separate(
 
   // The rest is proof.
   proof rebuilds(guides, survey.inks)
-  prove every guide in guides { has_its_own_inks(guide, carved) }
 
   prove every guide in guides {
     if has_sound_records {

@@ -1,5 +1,6 @@
 import ./grid { Column, Row }
 import ./sketches { box, dots, ink }
+import ./wood { Letter, is_free }
 
 // Gray lies under both of the others, which have four cells between them.
 fn three_inks() -> List<Ink> {
