@@ -69,7 +69,7 @@ pub view CarveStage() {
       }
     </Block>
     <p class="caption">
-      "Leave {@guide.raised_cells().with_commas()} of {cell_count.with_commas()} cells standing. "
+      "Leave {@guide.raised_cell_count().with_commas()} of {cell_count.with_commas()} cells standing. "
       "Both downloads are full size: {board.width} × {board.height} mm, or four pages of A4 or US Letter to a block."
     </p>
     <Record block={@shown} guide={@guide}/>
@@ -98,7 +98,7 @@ view Record(block: Size, guide: Guide) {
     </div>
     if guide.has_spare() {
       <p class="spare-note">
-        "Cut away all that's hatched: {guide.spare_cells()}. Once the cuts are done, it can't be painted back."
+        "Cut away all that's hatched: {guide.spare_in_words()}. Once the cuts are done, it can't be painted back."
       </p>
     }
     <small>

@@ -1,5 +1,5 @@
 // The sheet that's painted on, by a pointer or by the keys.
-import ./board { Rect, cell_rect, margin }
+import ./board { cell_rect, margin }
 import ./design
 import ./grid { Cell, cell_mm, column_of, columns, row_of, rows }
 import ./painter
@@ -47,7 +47,7 @@ pub view Easel(children: view()) {
     on.pointerdown={if event.button == 0 { painter.begin(:pointer(event.id), spot_under(event)) }}
     on.pointermove={follow(event)}
     on.pointerup={painter.finish(:pointer(event.id))}
-    on.pointercancel={painter.lift(:pointer(event.id))}
+    on.pointercancel={painter.drop_stroke_of(:pointer(event.id))}
     on.pointerleave={point_at(none)}
     on.contextmenu={if painter.is_painting { event.prevent_default() }}
     on.keydown.left.prevent={painter.extend(:keyboard, step(-1, 0))}
@@ -56,7 +56,7 @@ pub view Easel(children: view()) {
     on.keydown.down.prevent={painter.extend(:keyboard, step(0, 1))}
     on.keydown.space.prevent={if not event.repeat { painter.begin(:keyboard, step(0, 0)) }}
     on.keyup={if event.key == " " { painter.finish(:keyboard) }}
-    on.blur={painter.lift(:keyboard)}
+    on.blur={painter.drop_stroke_of(:keyboard)}
   >
     <path class="ruling" d={ruling()}/>
     children()

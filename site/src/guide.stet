@@ -25,12 +25,12 @@ pub fn Guide.letter_suffix(self) -> Text {
   if @letter is some(letter) { " · {wood.label(letter)}" } else { "" }
 }
 
-pub fn Guide.raised_cells(self) -> Int { @faces.sum(face => grid.size_of(face.area)) }
+pub fn Guide.raised_cell_count(self) -> Int { @faces.sum(face => grid.size_of(face.area)) }
 
 pub fn Guide.has_spare(self) -> Bool { @spare.has(true) }
 
 // Such as "278 cells of spare wood".
-pub fn Guide.spare_cells(self) -> Text {
+pub fn Guide.spare_in_words(self) -> Text {
   count = grid.size_of(@spare)
   "{count.with_commas()} {if count == 1 { "cell" } else { "cells" }} of spare wood"
 }

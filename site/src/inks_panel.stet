@@ -107,10 +107,13 @@ view MergeInk() {
   </menus.Menu>
 }
 
-// The second half of a double click would remove the next ink too.
+// The second half of a double click would remove the next ink too, and neither guard is enough
+// alone. The count knows a double click that's slower than the shield's half second, as a system's
+// settings may allow. The shield also stops a second tap that the browser counts as a first, and a
+// press on any other control. It has to be asked, since this button may stay just as it was.
 fn remove(click: PointerEvent) {
   if click.click_count <= 1 { edits.remove_ink(studio.selected) }
-  shield.raise()
+  shield.cover_last_click()
 }
 
 fn rename(name: Str) {

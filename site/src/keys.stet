@@ -24,10 +24,10 @@ fn commands() -> List<Command<Shortcut>> {
 pub fn press(event: KeyEvent) {
   match @listener.press(event, commands()) else return {
     // In the middle of a stroke, that stroke is the latest thing to take back.
-    :undo if painter.is_painting => painter.cancel()
+    :undo if painter.is_painting => painter.drop_stroke()
     :undo => edits.undo()
     :redo => edits.redo()
-    :cancel => painter.cancel()
+    :cancel => painter.drop_stroke()
     :tool(tool) => painter.pick_up(tool)
   }
 }

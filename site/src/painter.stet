@@ -61,6 +61,7 @@ pub fn extend(hand: Hand, spot: Spot) {
   if edit @begun is some(held) and held.hand == hand { held.stroke.extend(spot) }
 }
 
+// Paints the stroke into the study, as the hand lifts.
 pub fn finish(hand: Hand) {
   if @gesture is some(held) and held.hand == hand {
     ink = studio.inks[held.ink]
@@ -71,12 +72,12 @@ pub fn finish(hand: Hand) {
     }
   }
 
-  lift(hand)
+  drop_stroke_of(hand)
 }
 
-// Drops the stroke, if it's this hand's.
-pub fn lift(hand: Hand) {
-  if @begun?.hand == hand { cancel() }
+// Another hand's stroke goes on.
+pub fn drop_stroke_of(hand: Hand) {
+  if @begun?.hand == hand { drop_stroke() }
 }
 
-pub fn cancel() { @begun = none }
+pub fn drop_stroke() { @begun = none }

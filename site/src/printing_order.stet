@@ -31,6 +31,6 @@ fn rank(guide: Guide, inks: [Ink], order: Order) -> Int {
   match order {
     :lightest_first => -brightness
     :darkest_first => brightness
-    :smallest_first => guide.raised_cells()
+    :smallest_first => guide.raised_cell_count()
   }
 }

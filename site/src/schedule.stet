@@ -32,7 +32,7 @@ fn step(plan: Plan, block: Size, design: Design) -> Html {
   recipe = guides[block].faces.map(face => "{inks[face.ink].label()} {inks[face.ink].strength}%")
   carving = guide_svg(plan, block, design)
   spare = if guides[block].has_spare() {
-    ", with {guides[block].spare_cells()} to cut away"
+    ", with {guides[block].spare_in_words()} to cut away"
   } else {
     ""
   }

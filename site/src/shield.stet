@@ -1,6 +1,11 @@
 // When a click moves its own control, takes it away or gives it another job, the second half of a
 // double click would work whatever is there then. So that spot is covered for a moment. Every click
-// is watched for this, in dialogs, menus and toasts too.
+// is watched for this, in dialogs, menus and toasts too:
+//
+// 1. At the press, `remember_press` notes how the control looks.
+// 2. At the click, `watch_click` keeps that look and the spot for as long as a double click takes.
+// 3. Whenever the page changes meanwhile, `cover_if_changed` looks at the control again.
+// 4. If it's different, `cover` has `Shield` draw a patch on the spot, which takes the next press.
 import browser
 
 const double_click_time = 500ms
@@ -10,7 +15,7 @@ data Look { control: Element, words: Text?, x: F64, y: F64 }
 data Click { before: Look, x: F64, y: F64 }
 
 var pressed: Look? = none
-var click: Click? = none
+var watched: Click? = none
 var covered: (F64, F64)? = none
 
 pub view Shield() {
@@ -28,33 +33,34 @@ pub view Shield() {
   </div>
 }
 
-// A control calls this if it may look just the same after its click, but act on something else.
-pub fn raise() {
-  if @click.take() is some(last) { cover(last.x, last.y) }
+// A control calls this itself if it may look just the same after its click, but act on something
+// else.
+pub fn cover_last_click() {
+  if @watched.take() is some(last) { cover(last.x, last.y) }
 }
 
 // These listen on the way down, since dialogs, menus and toasts keep their clicks to themselves.
 fn listen() {
-  document.on_pointerdown(press => note(press.target_element), capture: true)
+  document.on_pointerdown(press => remember_press(press.target_element), capture: true)
   document.on_click(
     event => if @pressed.take() is some(before) {
-      watch(Click { before, x: event.client_x, y: event.client_y })
+      watch_click(Click { before, x: event.client_x, y: event.client_y })
     },
     capture: true,
   )
 
   // This is told of a change before the browser takes the next press, even if that's waiting.
-  MutationObserver(_ => check())
+  MutationObserver(_ => cover_if_changed())
     .observe(document.document_element, subtree: true, child_list: true, character_data: true)
 }
 
-fn note(target: Element?) {
+fn remember_press(target: Element?) {
   part = target else return
   if part.matches(".shield") { return }
 
   // A press anywhere else begins afresh.
   @pressed = look_at(part.closest("button") else part)
-  @click = none
+  @watched = none
   @covered = none
 }
 
@@ -64,22 +70,24 @@ fn look_at(control: Element) -> Look {
   Look { control, words: control.text_content, x, y }
 }
 
-fn check() {
-  before = @click?.before else return
+fn cover_if_changed() {
+  before = @watched?.before else return
   now = look_at(before.control)
   has_moved = (now.x - before.x).abs() + (now.y - before.y).abs() >= 1.0
-  if has_moved or now.words != before.words or not before.control.is_connected { raise() }
+  if has_moved or now.words != before.words or not before.control.is_connected {
+    cover_last_click()
+  }
 }
 
 // The change can come late: a toast fades before it goes, and a scroll waits for the next frame.
-action watch(latest: Click) {
+action watch_click(latest: Click) {
   restart if running
 
-  @click = latest
+  @watched = latest
   _ = await Window.next_frame()
-  check()
+  cover_if_changed()
   await sleep(double_click_time)
-  @click = none
+  @watched = none
 }
 
 action cover(x: F64, y: F64) {

@@ -14,7 +14,7 @@ pub var current = Stage.paint
 pub var chosen_guide: Size = 0
 
 pub fn go_to(next: Stage) {
-  painter.cancel()
+  painter.drop_stroke()
   @current = next
 }
 

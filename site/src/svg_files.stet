@@ -49,7 +49,7 @@ pub fn guide_svg(plan: Plan, block: Size, design: Design) -> Html {
   }
 
   if guide.has_spare() {
-    parts.push(caption("Cut away all that's hatched: {guide.spare_cells()}.", baseline: 293))
+    parts.push(caption("Cut away all that's hatched: {guide.spare_in_words()}.", baseline: 293))
   }
 
   parts.push(caption(size_check(guide.marks), baseline: 298))
