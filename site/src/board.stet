@@ -11,13 +11,12 @@ pub const height = rows * cell_mm + 2 * margin
 
 pub const sheet = Rect { left: 16, top: 16, width: width - 32, height: height - 32 }
 
-// The kentō, which the sheet is pushed against. The first two make the L that holds its corner, and
-// the last is the straight stop for its long edge.
-pub const marks: List<Rect> = [
-  Rect { left: 8, top: 280, width: 8, height: 32 },
-  Rect { left: 16, top: 304, width: 24, height: 8 },
-  Rect { left: 296, top: 304, width: 32, height: 8 },
-]
+// The kentō, which the sheet is pushed against. Two make the L that holds its corner, and the other
+// is the straight stop for its long edge.
+pub const corner_side = Rect { left: 8, top: 280, width: 8, height: 32 }
+const corner_foot = Rect { left: 16, top: 304, width: 24, height: 8 }
+pub const edge_stop = Rect { left: 296, top: 304, width: 32, height: 8 }
+pub const marks: List<Rect> = [corner_side, corner_foot, edge_stop]
 
 pub fn cell_rect(column: Column, row: Row) -> Rect {
   // Cells are 8 mm squares, with nothing between them.
