@@ -1,3 +1,4 @@
+import ./block_names
 import ./board
 import ./guide { Guide }
 import ./shapes
@@ -33,7 +34,7 @@ pub view InkNames(guide: Guide) {
 }
 
 pub view CarvedBadge(letter: Letter) {
-  <b class="carved">{wood.label(letter)}</b>
+  <b class="carved">{block_names.lettered(letter)}</b>
 }
 
 // A button for each block, in printing order.
@@ -41,7 +42,7 @@ pub view BlockChoices(chosen: Size?, on.choose: Size) {
   for i, guide in studio.guides key i {
     <button
       class="plain"
-      aria-label={guide.label(i)}
+      aria-label={block_names.heading(i, guide.letter)}
       aria-pressed={chosen == i}
       on.click={on.choose(i)}
     >

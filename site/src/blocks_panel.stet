@@ -1,5 +1,6 @@
 // The panel that's beside every stage: the distance to keep, and the blocks that it leads to.
 import ./block { Block, InkNames }
+import ./block_names
 import ./edits
 import ./grid { cell_mm }
 import ./separation { separate }
@@ -49,7 +50,7 @@ pub view BlocksPanel() {
           <button class="plain" on.click={open_guide(i)}>
             <Block guide={guide} aria-hidden="true"/>
             <span>
-              <b>"Block {i + 1}"</b>
+              <b>{block_names.numbered(i)}</b>
               <InkNames guide={guide}/>
               if guide.has_spare() { <small>"Spare wood to cut away"</small> }
             </span>

@@ -1,5 +1,6 @@
 import icons { Icon }
 import ./block { Block, BlockChoices }
+import ./block_names
 import ./board
 import ./design { picture_of }
 import ./downloads
@@ -32,7 +33,9 @@ pub view CarveStage() {
         patches={shapes.picture_patches(picture_of(print([@guide], studio.inks)))}
         aria-hidden="true"
       />
-      <figcaption class="caption">"What block {@shown + 1} prints by itself"</figcaption>
+      <figcaption class="caption">
+        "What {block_names.in_sentence(@shown)} prints by itself"
+      </figcaption>
     </figure>
   </section>
   <div class="work">
@@ -54,7 +57,12 @@ pub view CarveStage() {
         </button>
       </div>
     </div>
-    <Block guide={@guide} id="guide" role="img" aria-label="Carving guide for block {@shown + 1}">
+    <Block
+      guide={@guide}
+      id="guide"
+      role="img"
+      aria-label="Carving guide for {block_names.in_sentence(@shown)}"
+    >
       <path class="sheet-edge" d={shapes.path([board.sheet])}/>
       if @is_shared and @shows_brushes {
         // Each band reaches half the distance, so two of them can meet but never cross.
@@ -84,7 +92,7 @@ view Record(block: Size, guide: Guide) {
 
   <section class="record" aria-label="Carving">
     <div class="spread">
-      <h2>{guide.label(block)}</h2>
+      <h2>{block_names.heading(block, guide.letter)}</h2>
       <div class="row">
         if guide.letter is some(letter) {
           <button disabled={not guide.has_spare()} on.click={edits.finish_cuts(letter)}>

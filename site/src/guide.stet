@@ -18,13 +18,6 @@ pub data Guide {
 
 pub fn Guide.carries(self, ink: Int) -> Bool { @faces.any(face => face.ink == ink) }
 
-// Such as "Block 2", or "Block 2 · Carved A".
-pub fn Guide.label(self, block: Size) -> Text { "Block {block + 1}{@letter_suffix()}" }
-
-pub fn Guide.letter_suffix(self) -> Text {
-  if @letter is some(letter) { " · {wood.label(letter)}" } else { "" }
-}
-
 pub fn Guide.raised_cell_count(self) -> Int { @faces.sum(face => grid.size_of(face.area)) }
 
 pub fn Guide.has_spare(self) -> Bool { @spare.has(true) }

@@ -2,6 +2,7 @@
 import icons { Icon }
 import widgets/menus
 import ./block { CarvedBadge }
+import ./block_names
 import ./color { Color, Strength }
 import ./design { Ink, max_inks }
 import ./edits
@@ -36,7 +37,7 @@ view Whereabouts(block: Size?) {
   if block is some(number) {
     letter = studio.guides[number].letter
     <small class.lettered={letter is not none}>
-      <span>"Block {number + 1}"</span>
+      <span>{block_names.numbered(number)}</span>
       if letter is some(written) { <CarvedBadge letter={written}/> }
     </small>
   } else {

@@ -1,6 +1,7 @@
 // A plan is a whole set of guides, with a code that tells it from any other set.
 import json
 import sha256
+import ./block_names
 import ./design { Ink }
 import ./grid { Area }
 import ./guide { Guide, is_reversed }
@@ -26,7 +27,7 @@ pub fn plan_of(guides: [Guide]) -> Plan? {
 pub fn Plan.heading(self, block: Size) -> Text {
   require block < @guides.size
 
-  "Block {block + 1} of {@guides.size}{@guides[block].letter_suffix()} · Plan {@code}"
+  "{block_names.heading_in_set(block, @guides.size, @guides[block].letter)} · Plan {@code}"
 }
 
 fn code_of(described: Str) -> Code {

@@ -1,5 +1,6 @@
 // The whole plan as one web page, to print out and pin up in the workshop.
 import markup
+import ./block_names
 import ./design { Design, picture_of }
 import ./grid { cell_mm }
 import ./guide { print }
@@ -40,7 +41,7 @@ fn step(plan: Plan, block: Size, design: Design) -> Html {
   printed = picture_svg(picture_of(print(guides[..block + 1], inks)))
   """
     <section>
-    <h2>{guides[block].label(block)}: {recipe.join(", ")}</h2>
+    <h2>{block_names.heading(block, guides[block].letter)}: {recipe.join(", ")}</h2>
     <figure>{carving}<figcaption>Carving guide, reversed{spare}</figcaption></figure>
     <figure>{printed}<figcaption>After impression {block + 1}</figcaption></figure>
     </section>

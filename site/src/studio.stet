@@ -1,5 +1,6 @@
 // What the views read: the study that's open, the ink in hand, and the blocks that follow from the
 // study. The blocks are never stored, so they can't fall behind the painting.
+import ./block_names
 import ./design
 import ./guide { print }
 import ./plan { plan_of }
@@ -37,7 +38,7 @@ fn block_with(letter: Letter) -> Size {
 
 // How a sentence names a carved block.
 pub fn block_name(letter: Letter) -> Text {
-  "block {block_with(letter) + 1} ({wood.label(letter)})"
+  block_names.in_sentence(block_with(letter), letter: letter)
 }
 
 pub fn select(position: Size) { @chosen_ink = position }

@@ -20,8 +20,6 @@ pub fn letter_named(name: Str) -> Letter? {
   Letter.of(Int(symbol) - 65)
 }
 
-pub fn label(letter: Letter) -> Text { "Carved {letter_name(letter)}" }
-
 // The first letter that no block has.
 pub fn next_letter(carved: [Wood]) -> Letter {
   claim every wood in carved { wood.letter != result }
