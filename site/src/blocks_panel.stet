@@ -22,13 +22,7 @@ pub view BlocksPanel() {
       } else {
         <h2>"{@used.with_noun("ink", "inks")} on {@blocks.with_noun("block", "blocks")}"</h2>
         <p class="progress">"{@carved} carved, {@blocks - @carved} left to carve"</p>
-        <p>
-          if @carved == 0 {
-            {saving(@used, @blocks)}
-          } else {
-            {saving_around_carved(@used, @blocks)}
-          }
-        </p>
+        <p>{sharing_note(@used, @blocks, @carved > 0)}</p>
       }
     </hgroup>
     if studio.plan is some(plan) {
@@ -67,19 +61,19 @@ fn open_guide(block: Size) {
   Window.scroll_into_view("guide")
 }
 
-fn saving(inks: Int, blocks: Int) -> Text {
-  if inks == 1 { return "Paint another ink far enough away to share it." }
-  if inks == blocks { return "No two inks are far enough apart to share." }
-  "Sharing saves {(inks - blocks).with_noun("block", "blocks")}, and no grouping saves more."
-}
-
-// Inks that are far enough apart may now be kept from sharing, so this claims less.
-fn saving_around_carved(inks: Int, blocks: Int) -> Text {
+// With carved blocks it claims less, since those can keep inks from sharing at any distance.
+fn sharing_note(inks: Int, blocks: Int, has_carved: Bool) -> Text {
   if inks == blocks {
-    return "No two inks can share, as long as the carved blocks are kept."
+    if has_carved {
+      return "No two inks can share, as long as the carved blocks are kept."
+    }
+
+    if inks == 1 { return "Paint another ink far enough away to share it." }
+    return "No two inks are far enough apart to share."
   }
 
-  "Sharing saves {(inks - blocks).with_noun("block", "blocks")}, and no grouping that keeps the carved blocks saves more."
+  grouping = if has_carved { "grouping that keeps the carved blocks" } else { "grouping" }
+  "Sharing saves {(inks - blocks).with_noun("block", "blocks")}, and no {grouping} saves more."
 }
 
 // A slider, under a bar for each of its steps that shows how many blocks it would take.

@@ -1,6 +1,6 @@
 // Where things lie on a block's board, in millimeters from its top left corner. These are their
 // places as the finished print is seen. A carving guide has them reversed.
-import ./grid { Column, Row, cell_mm, columns, rows }
+import ./grid { Cell, Column, Row, cell_mm, column_of, columns, row_of, rows }
 
 pub data Rect { left: Int, top: Int, width: Size, height: Size }
 
@@ -30,6 +30,8 @@ pub fn cell_rect(column: Column, row: Row) -> Rect {
     height: cell_mm,
   }
 }
+
+pub fn rect_of(cell: Cell) -> Rect { cell_rect(column_of(cell), row_of(cell)) }
 
 pub fn Rect.mirrored(self) -> Rect { Rect { ..self, left: width - @left - @width } }
 

@@ -1,5 +1,5 @@
 // The sheet that's painted on, by a pointer or by the keys.
-import ./board { cell_rect, margin }
+import ./board { margin, rect_of }
 import ./design
 import ./grid { Cell, cell_mm, column_of, columns, row_of, rows }
 import ./painter
@@ -7,14 +7,14 @@ import ./shapes
 import ./sheet { Sheet }
 import ./stroke { Spot }
 import ./studio
-import ./wood { Wood, spare_wood, wood_of }
+import ./wood { Wood, spare_wood }
 
 const hint = "Drag to paint, or hold Space and use the arrow keys. Overlap inks to make new colors."
 
 pub view Easel(children: view()) {
   var cursor: Spot? = none
   live patches = shapes.picture_patches(design.picture_of(painter.preview))
-  live own_wood = wood_of(studio.carved, studio.selected)
+  live own_wood = studio.wood_for(studio.selected)
 
   // The keys go on from the cursor, so a pointer mustn't move it in the middle of their stroke.
   fn point_at(spot: Spot?) {
@@ -62,7 +62,7 @@ pub view Easel(children: view()) {
     children()
     if @own_wood is some(wood) { <WoodOutline wood={wood}/> }
     if @cursor is some(spot) and spot.cell() is some(cell) {
-      <path class="cursor" d={shapes.path([cell_rect(column_of(cell), row_of(cell))])}/>
+      <path class="cursor" d={shapes.path([rect_of(cell)])}/>
     }
   </Sheet>
   <p id="readout" class="caption" class.in-stroke={painter.is_painting} data-hint={hint}>

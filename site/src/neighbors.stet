@@ -1,12 +1,12 @@
 // Explains the grouping, by showing how near the ink in hand comes to each of the others.
-import ./board { Rect, cell_rect }
-import ./grid { cell_mm, column_of, row_of }
+import ./board { Rect, rect_of }
+import ./grid { cell_mm }
 import ./painter
 import ./shapes
 import ./sheet { Swatch }
 import ./spacing { Gap, leaves_room }
 import ./studio
-import ./wood { Letter, wood_of }
+import ./wood { Letter }
 
 data Neighbor { key ink: Size, gap: Gap }
 
@@ -57,7 +57,7 @@ view Chips(neighbors: [Neighbor], on.point: Size?) {
 }
 
 // No ink joins or leaves a carved block, however far away it is.
-fn letter_of(ink: Size) -> Letter? { wood_of(studio.carved, ink)?.letter }
+fn letter_of(ink: Size) -> Letter? { studio.wood_for(ink)?.letter }
 
 fn nearest_first() -> List<Neighbor> {
   var found = List<Neighbor>()
@@ -93,8 +93,8 @@ pub view Clearance() {
 // Fades all but two inks, and marks the cells where they come closest.
 pub view GapMarker(other: Size) {
   if other < studio.inks.size and studio.gaps.gap(studio.selected, other) is some(gap) {
-    from = cell_rect(column_of(gap.from), row_of(gap.from))
-    to = cell_rect(column_of(gap.to), row_of(gap.to))
+    from = rect_of(gap.from)
+    to = rect_of(gap.to)
     <path class="veil" d={shapes.path([board.sheet])}/>
     for position in [studio.selected, other] {
       ink = studio.inks[position]

@@ -9,7 +9,6 @@ import ./refusals
 import ./stroke { Spot, Stroke, Tool, Width }
 import ./studio
 import ./study { Study }
-import ./wood { wood_of }
 
 pub type Hand = pointer(id: Int) | keyboard
 
@@ -45,7 +44,7 @@ pub fn set_width(chosen: Width) { @width = chosen }
 pub fn begin(hand: Hand, spot: Spot) {
   // A palm or a second finger doesn't take over.
   if @gesture is some(held) and held.hand != hand { return }
-  if @tool == :move and wood_of(studio.carved, studio.selected) is some(wood) {
+  if @tool == :move and studio.wood_for(studio.selected) is some(wood) {
     return toasts.show(refusals.cannot_move(studio.ink, wood.letter))
   }
 
@@ -67,7 +66,7 @@ pub fn finish(hand: Hand) {
     ink = studio.inks[held.ink]
     area = held.stroke.applied_to(ink.area)
     edits.set_ink(held.ink, Ink { ..ink, area })
-    if wood_of(studio.carved, held.ink) is some(wood) and not grid.is_within(area, wood.area) {
+    if studio.wood_for(held.ink) is some(wood) and not grid.is_within(area, wood.area) {
       toasts.show(refusals.stroke_off_wood(ink, wood.letter))
     }
   }

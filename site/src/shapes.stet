@@ -1,5 +1,5 @@
 // Turns areas and pictures into SVG paths, in the board's millimeters.
-import ./board { Rect, cell_rect, margin }
+import ./board { Rect, cell_rect, margin, rect_of }
 import ./color { Color, paper }
 import ./design { Picture }
 import ./grid { Area, Cell, Column, Row, cell_mm, column_of, columns, covers, row_of }
@@ -73,12 +73,7 @@ pub fn picture_patches(picture: Picture) -> List<Patch> {
     }
   }
 
-  patches(
-    List.filled_by(
-      grid.cell_count,
-      cell => (picture[cell], cell_rect(column_of(cell), row_of(cell))),
-    )
-  )
+  patches(List.filled_by(grid.cell_count, cell => (picture[cell], rect_of(cell))))
 }
 
 pub fn path(rects: [Rect]) -> Text {
@@ -104,7 +99,7 @@ fn area_rects(area: Area) -> List<Rect> {
       }
     }
 
-    add_rect(edit rects, cell_rect(column_of(cell), row_of(cell)))
+    add_rect(edit rects, rect_of(cell))
   }
 
   rects
@@ -115,7 +110,7 @@ pub fn hatch_path(area: Area) -> Text {
   half = cell_mm / 2
   var lines = ""
   for cell in grid.cells_in(area) {
-    Rect { left, top, .. } = cell_rect(column_of(cell), row_of(cell))
+    Rect { left, top, .. } = rect_of(cell)
     lines.add("M{left} {top + half}l{half} -{half}")
     lines.add("M{left} {top + cell_mm}l{cell_mm} -{cell_mm}")
     lines.add("M{left + half} {top + cell_mm}l{half} -{half}")

@@ -7,7 +7,7 @@ import ./plan { plan_of }
 import ./saving
 import ./separation { separate }
 import ./survey { Survey }
-import ./wood { Letter, wood_of }
+import ./wood { Letter, Wood, wood_of }
 
 var chosen_ink: Size = 0
 
@@ -26,9 +26,12 @@ pub live impressions =
 pub live selected = min(@chosen_ink, @inks.size - 1)
 pub live ink = @inks[@selected]
 
+// It's none if that ink isn't carved.
+pub fn wood_for(position: Size) -> Wood? { wood_of(@carved, position) }
+
 // An unused ink is on no block, unless it still has wood on a carved one.
 pub fn block_of(position: Size) -> Size? {
-  own = wood_of(@carved, position) else return @guides.find_where(guide => guide.carries(position))
+  own = wood_for(position) else return @guides.find_where(guide => guide.carries(position))
   block_with(own.letter)
 }
 
